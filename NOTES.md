@@ -1,0 +1,24 @@
+# Notes
+
+## Open questions about the spec
+
+- **How do a site's depths combine?** The spec gives one level to a site, but readings come by depth.
+  Here a site's temperature is the mean of its depths, each with the same weight. A depth that is
+  silent on a day is a gap, so a dead shallow logger widens the range and doesn't make the site look cool.
+- **How long is the window, and does a small excess count?** The spec doesn't say. The window is
+  84 days, as for NOAA's Degree Heating Weeks. All warmth above the baseline counts, as the spec's
+  first line reads, though NOAA drops any excess under 1 °C. The team can set both.
+- **What is "raise it" for a range of levels?** For each level that the site may be at, the report gives
+  the fewest and the most days like today that would reach the level above.
+- **Should gaps in the baseline years be bounded too?** They aren't: a normal is the mean of the days
+  that were logged. The report says how few days a month's normal rests on.
+- **Is a day with only a few readings a gap?** No. One plausible reading measures a depth for that day.
+
+## Rules that must always hold
+
+1. Cool days never cancel heat that is still inside the window.
+2. A site gets a single level only when both bounds agree.
+3. Each day counts once, however many loggers or readings it had.
+4. Whatever plausible temperatures the gaps really had, the true heat and level are inside the reported range.
+5. The days until the next level allow for old heat leaving the window, and the true count is inside the reported range.
+6. A site is judged against its own warmest normal month, and gets no level if that can't be known.
