@@ -32,3 +32,7 @@ pub fn DegreeDays.in_weeks(self) -> DegreeWeeks {
 
 expect DegreeDays(28).in_weeks() == 4
 expect DegreeDays.units(27_999).in_weeks() == 3.99
+
+// Metres below the surface.
+pub type Depth = Metres where it >= 0, "can't be negative"
+pub type Metres = Decimal(3)

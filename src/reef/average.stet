@@ -1,0 +1,49 @@
+// Averages temperatures, to the nearest thousandth of a degree.
+import ./units { Celsius }
+
+// A running mean. The total is in thousandths of a degree.
+pub type Average { pub readonly total: Int = 0, pub readonly count: Int = 0 }
+  claim @count >= 0 and -100_000 * @count <= @total <= 100_000 * @count
+
+pub fn Average.new() -> Average { Average {} }
+
+pub fn Average.add(edit self, temperature: Celsius) {
+  claim @total == old @total + temperature.units and @count == old @count + 1
+
+  @total += temperature.units
+  @count += 1
+}
+
+// Whether `mean` is the nearest to total / count. A tie goes to the warmer one.
+pub spec fn is_mean(mean: Celsius, total: Int, count: Int) -> Bool {
+  (2 * mean.units - 1) * count <= 2 * total < (2 * mean.units + 1) * count
+}
+
+pub fn Average.value(self) -> Celsius? {
+  claim (result is none) == (@count == 0)
+  claim if result is some(mean) { is_mean(mean, @total, @count) }
+
+  if @count == 0 { return none }
+  Celsius.units((2 * @total + @count).floor_div(2 * @count))
+}
+
+pub fn mean(temperatures: [Celsius]) -> Celsius {
+  require temperatures.size > 0
+  claim is_mean(result, temperatures.sum(t => t.units), temperatures.size)
+
+  var average = Average()
+  for at, temperature in temperatures {
+    invariant average.count == at and average.total == temperatures[..at].sum(t => t.units)
+
+    average.add(temperature)
+  }
+
+  average.value() else panic("there is at least one temperature")
+}
+
+test "a mean is rounded to the nearest thousandth, and a tie goes up" {
+  expect mean([28, 29, 29]) == 28.667
+  expect mean([28, 28.001]) == 28.001
+  expect mean([-1, -1.001]) == -1
+  expect Average().value() is none
+}
