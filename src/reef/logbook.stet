@@ -1,5 +1,5 @@
 // Collects logger readings, in any order, into one temperature for each site, depth and day.
-import time { Date }
+import time { Date, DayNumber }
 import ./average { Average }
 import ./units { Celsius, Depth, TemperatureRange }
 
@@ -9,8 +9,8 @@ pub data Reading { site: Str, depth: Depth, date: Date, temperature: Celsius? }
 // One depth's readings on one day. `set_aside` counts those that were blank or implausible.
 pub data Tally { kept: Average = Average(), set_aside: Int = 0 }
 
-// One depth's tallies, by `Date.day_number`.
-pub type Series { pub readonly days: Map<Int, Tally> = Map() }
+// One depth's tallies, by day.
+pub type Series { pub readonly days: Map<DayNumber, Tally> = Map() }
 
 pub data Site { depths: Map<Depth, Series> = Map() }
 
@@ -32,9 +32,9 @@ pub fn Logbook.add(edit self, reading: Reading) {
   series.add(reading.date.day_number(), reading.temperature, @plausible)
 }
 
-fn Series.add(edit self, day: Int, temperature: Celsius?, plausible: TemperatureRange) {
+fn Series.add(edit self, day: DayNumber, temperature: Celsius?, plausible: TemperatureRange) {
   // A reading changes no day but its own, and an implausible one changes no temperature at all.
-  claim every other: Int { other == day or @days.get(other) == (old @days).get(other) }
+  claim every other: DayNumber { other == day or @days.get(other) == (old @days).get(other) }
   claim if temperature is not some(t) or t < plausible.low or t > plausible.high {
     @temperature(day) == (old self).temperature(day)
   }
@@ -44,7 +44,7 @@ fn Series.add(edit self, day: Int, temperature: Celsius?, plausible: Temperature
 }
 
 // Returns the mean of the day's plausible readings, or none for a gap.
-pub fn Series.temperature(self, day: Int) -> Celsius? {
+pub fn Series.temperature(self, day: DayNumber) -> Celsius? {
   tally = try @days.get(day)
   tally.kept.value()
 }
