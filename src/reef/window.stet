@@ -1,0 +1,87 @@
+// Lays out a site's recent days, with the plausible range standing in for each gap.
+import time { DayNumber }
+import ./average { mean }
+import ./heat { coolest, could_be, warmest }
+import ./logbook { Series }
+import ./units { Celsius, TemperatureRange }
+
+// The upper limit is the span of the calendar, years 0 to 9999.
+pub type WindowDays = Int where 1 <= it <= 3_652_425
+
+// The `days` calendar days that end with `today`.
+pub data Window { today: DayNumber, days: WindowDays }
+
+pub fn Window.first(self) -> Int { @today - @days + 1 }
+
+// A window may reach back before the calendar starts, where nothing was measured.
+fn measured(series: Series, day: Int) -> Celsius? { series.temperature(try DayNumber.of(day)) }
+
+fn depth_range(series: Series, day: Int, plausible: TemperatureRange) -> TemperatureRange {
+  claim match measured(series, day) {
+    some(temperature) => result.low == temperature and result.high == temperature
+    none => result == plausible
+  }
+
+  if measured(series, day) is some(t) { TemperatureRange.exactly(t) } else { plausible }
+}
+
+// A site's temperature is the mean of its depths', so a silent depth widens it by its own share.
+fn site_range(depths: [TemperatureRange]) -> TemperatureRange {
+  require depths.size > 0
+
+  TemperatureRange { low: mean(coolest(depths)), high: mean(warmest(depths)) }
+}
+
+fn day_range(depths: [Series], day: Int, plausible: TemperatureRange) -> TemperatureRange {
+  require depths.size > 0
+
+  site_range(depths.map(series => depth_range(series, day, plausible)))
+}
+
+pub fn Window.temperatures(
+  self,
+  depths: [Series],
+  plausible: TemperatureRange,
+) -> List<TemperatureRange> {
+  require depths.size > 0
+
+  // Each calendar day is there once, oldest first, whatever was logged on it.
+  claim result.size == @days
+  claim every age in 0..@days {
+    result[@days - 1 - age] == day_range(depths, @today - age, plausible)
+  }
+
+  List.filled_by(@days, i => day_range(depths, @first() + i, plausible))
+}
+
+// Counts the days on which some depth has no usable reading.
+pub fn Window.gap_days(self, depths: [Series]) -> Int {
+  var count = 0
+  for day in @first()..=@today {
+    if depths.any(series => measured(series, day) is none) { count += 1 }
+  }
+
+  count
+}
+
+// Counts the blank and implausible readings.
+pub fn Window.set_aside(self, depths: [Series]) -> Int {
+  var count = 0
+  for series in depths {
+    for day, tally in series.days {
+      if @first() <= day <= @today { count += tally.set_aside }
+    }
+  }
+
+  count
+}
+
+pub proof fn true_mean_is_within_the_site_range(depths: [TemperatureRange], actual: [Celsius]) {
+  require depths.size > 0, could_be(depths, actual)
+  claim if site_range(depths) returns range and mean(actual) returns truth {
+    range.low <= truth <= range.high
+  }
+
+  average.warmer_temperatures_have_a_higher_mean(coolest(depths), actual)
+  average.warmer_temperatures_have_a_higher_mean(actual, warmest(depths))
+}
