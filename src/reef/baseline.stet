@@ -64,3 +64,13 @@ pub fn warmest_month(depths: [Normals]) -> Baseline {
     else panic("each depth has twelve normals")
   Baseline { month: warmest, temperature: site_normal(depths, warmest), fewest_days }
 }
+
+// Counts the blank and implausible readings in `years`.
+pub fn set_aside(series: Series, years: Set<Year>) -> Int {
+  var count = 0
+  for day, tally in series.days {
+    if years.has(Date.from_day_number(day).year) { count += tally.set_aside }
+  }
+
+  count
+}

@@ -1,0 +1,104 @@
+// The library's entry point: give `sites` a Logbook and the team's Policy.
+import time { Date, Month, Year }
+import ./baseline { Baseline, Normals }
+import ./heat { Bounds, Gauge, MinExcess, could_be }
+import ./levels { Scale, Verdict }
+import ./logbook { Logbook, Series }
+import ./outlook { Rise }
+import ./units { Celsius, Depth, TemperatureRange }
+import ./window { Window, WindowDays }
+
+// Twelve weeks, as for NOAA's Degree Heating Weeks.
+pub const usual_window_days = 84
+
+pub data Policy {
+  baseline_years: Set<Year>,
+  scale: Scale,
+  window_days: WindowDays = usual_window_days,
+  min_excess: MinExcess = 0,
+}
+
+// `finding` is none if none of the site's depths has a full baseline.
+pub data Assessment { site: Text, finding: Finding?, left_out: List<LeftOut> }
+
+// A depth that takes no part, because these months have no usable reading in the baseline years.
+pub data LeftOut { depth: Depth, missing_months: List<Month> }
+
+pub data Finding { depths: List<Depth>, baseline: Baseline, stress: Stress, gaps: Gaps }
+
+pub data Stress { heat: Bounds, verdict: Verdict, today: TemperatureRange, rises: List<Rise> }
+
+// The window's days on which a depth was silent, and the blank or implausible readings.
+pub data Gaps { days: Int, set_aside_in_window: Int, set_aside_in_baseline: Int }
+
+// Assesses every site in the logbook as of `today`, in order of name.
+pub fn sites(logbook: Logbook, policy: Policy, today: Date) -> List<Assessment> {
+  window = Window { today: today.day_number(), days: policy.window_days }
+  logbook.sites.keys().sorted().map(name => site(logbook, name, policy, window))
+}
+
+fn site(logbook: Logbook, name: Str, policy: Policy, window: Window) -> Assessment {
+  by_depth = logbook.sites[name].depths
+  var depths = List<Depth>(), normals = List<Normals>(), left_out = List<LeftOut>()
+  for depth in by_depth.keys().sorted() {
+    match baseline.climate(by_depth[depth], policy.baseline_years) {
+      :known(months) => {
+        depths.push(depth)
+        normals.push(months)
+      }
+      :missing(missing_months) => left_out.push(LeftOut { depth, missing_months })
+    }
+  }
+
+  if depths.is_empty() { return Assessment { site: name, finding: none, left_out } }
+
+  // The baseline and the window use the same depths, or a change of depth would pass for heat.
+  series = depths.map(depth => by_depth[depth])
+  warmest = baseline.warmest_month(normals)
+  gauge = Gauge { baseline: warmest.temperature, min_excess: policy.min_excess }
+  finding = Finding {
+    depths,
+    baseline: warmest,
+    stress: stress(gauge, policy.scale, window.temperatures(series, logbook.plausible)),
+    gaps: gaps(series, policy, window),
+  }
+
+  Assessment { site: name, finding, left_out }
+}
+
+fn gaps(series: [Series], policy: Policy, window: Window) -> Gaps {
+  Gaps {
+    days: window.gap_days(series),
+    set_aside_in_window: window.set_aside(series),
+    set_aside_in_baseline: series.sum(one => baseline.set_aside(one, policy.baseline_years)),
+  }
+}
+
+// Judges a window of days, oldest first.
+pub fn stress(gauge: Gauge, scale: Scale, days: [TemperatureRange]) -> Stress {
+  require days.size > 0
+  claim result.heat == gauge.bounds(days) and result.verdict == scale.verdict(result.heat)
+
+  bounds = gauge.bounds(days)
+  verdict = scale.verdict(bounds)
+  rises = outlook.rises(verdict, gauge, scale, days)
+  Stress { heat: bounds, verdict, today: days[days.size - 1], rises }
+}
+
+// Whatever happened in the gaps, the team is never told a level that rules out the true one.
+pub proof fn true_level_is_never_ruled_out(
+  gauge: Gauge,
+  scale: Scale,
+  days: [TemperatureRange],
+  actual: [Celsius],
+) {
+  require days.size > 0, could_be(days, actual)
+  claim if stress(gauge, scale, days) returns found and gauge.heat(actual) returns true_heat {
+    match found.verdict {
+      :single(level) => scale.level(true_heat) == level
+      :range(low, high) => low < high and low <= scale.level(true_heat) <= high
+    }
+  }
+
+  heat.true_heat_is_within_bounds(gauge, days, actual)
+}
