@@ -1,0 +1,78 @@
+import ./units { TemperatureRange }
+
+const header = "site,depth,time,temperature\n"
+const leap_day = Date { year: 2024, month: 2, day: 29 }
+
+fn read_file(contents: [u8]) -> Logbook {
+  var logbook = Logbook(TemperatureRange { low: 20, high: 33 }), reader = Reader()
+  for line in contents.split('\n') { reader.add_line(line, edit logbook) }
+  reader.end()
+  logbook
+}
+
+test "columns are found by name, and quotes, spaces and empty rows are understood" {
+  logbook = read_file(
+    "Time, Logger, Temperature, Site, Depth\n\n,,,,\n"
+      + "2024-02-29 10:00,L1, 28 ,\"Heron, north\",2\n2024-02-29,L2,30,\"Heron, north\",2.0"
+  )
+  expect logbook.sites["Heron, north"].depths[2].temperature(leap_day.day_number()) == 29
+}
+
+test "a reading belongs to the day that is written, whatever its zone" {
+  clock =
+    each("", " 00:00", "T23:59:59", "T01:00:00.5Z", "T01:00+10:00", " 01:00:00 +0930", "T23:00-03")
+  expect parse_day("2024-02-29{clock}") == leap_day
+}
+
+test "other times are refused" {
+  text = each(
+    "",
+    "29/02/2024",
+    "2023-02-29",
+    "2024-02-299",
+    "2024-02-29T",
+    "2024-02-29 25:00",
+    "2024-02-29 10:00+x",
+    "2024-02-2é",
+  )
+  expect parse_day(text) is none
+}
+
+test "extra places are rounded, and marks of a missing value are no temperature" {
+  expect parse_temperature("28.1236") == 28.124
+  expect parse_temperature("28.100000000000001") == 28.1
+  expect parse_depth("2.2999999523") == 2.3
+  expect parse_temperature(each("", "NA", "NaN", "-9999", "9.96921e36")) is none
+}
+
+test "a bad row is refused, with its line" {
+  (row, problem) = each(
+    (" ,2,2024-02-29,28", Problem.bad_site),
+    ("a,-2,2024-02-29,28", Problem.bad_depth),
+    ("a,,2024-02-29,28", Problem.bad_depth),
+    ("a,2,today,28", Problem.bad_time),
+    ("a,2,2024-02-29,28C", Problem.bad_temperature),
+    ("a,2,2024-02-29,28,5", Problem.not_csv(:wrong_cell_count)),
+    ("a,2,2024-02-29", Problem.not_csv(:wrong_cell_count)),
+    ("\"a,2,2024-02-29,28", Problem.not_csv(:unclosed_quote)),
+  )
+  expect read_file("{header}\n{row}") fails Error { line: 3, problem }
+}
+
+test "a file needs a header with each column once" {
+  expect read_file("") fails Error { line: 1, problem: :no_header }
+  expect read_file(each("site,time,temperature", "site,depth,Depth,time,temperature")) fails Error {
+    line: 1,
+    problem: :needs_one_column("depth"),
+  }
+}
+
+test "a damaged file is read or refused, and never panics" (position: u16, new_byte: u8?) {
+  var file = copy "{header}\"a\",2.5,2024-02-29T10:00:00+10:00,28.1234\n".bytes
+  at = Int(position) % file.size
+  if new_byte is some(byte) { file[at] = byte } else { file.truncate(at) }
+  _ = read_file(file) catch e {
+    expect 1 <= e.line <= 3
+    return
+  }
+}
