@@ -1,0 +1,49 @@
+import ./assess { Stress }
+import ./baseline { Baseline }
+import ./levels { Threshold }
+
+fn alerts() -> Scale {
+  Scale([Threshold { name: "alert 1", at: 4 }, Threshold { name: "alert 2", at: 8 }])
+}
+
+test "a site with gaps shows both bounds of everything" {
+  finding = Finding {
+    depths: [2.5, 10],
+    baseline: Baseline { month: 2, temperature: 28.4, fewest_days: 56 },
+    stress: Stress {
+      heat: Bounds { low: 27.999, high: 35 },
+      verdict: :range(0, 1),
+      today: TemperatureRange { low: 29, high: 32.25 },
+      rises: [Rise { level: 1, soonest: 0, latest: 1 }, Rise { level: 2, soonest: 6, latest: 50 }],
+    },
+    gaps: Gaps { days: 3, set_aside_in_window: 7, set_aside_in_baseline: 0 },
+  }
+
+  left = [LeftOut { depth: 20, missing_months: [1, 12] }]
+  expect site(Assessment { site: "Heron", finding, left_out: left }, alerts()) == """
+    Heron: between no alert and alert 1
+      heat      3.99 to 5.00 °C-weeks
+      next      alert 1 may be reached already, and is certain after 1 more day like today
+      next      alert 2 after 6 to 50 more days like today
+      today     29 to 32.25 °C
+      baseline  28.4 °C in February, with at least 56 days logged for each month
+      depths    2.5 m, 10 m
+      gaps      3 days; unusable readings: 7 in the window, 0 in the baseline years
+      left out  20 m has no baseline readings for January, December
+
+    """
+}
+
+fn said(soonest: Int?, latest: Int?) -> Text { rise(Rise { level: 1, soonest, latest }, alerts()) }
+
+test "a rise says whether it's certain" {
+  expect said(3, 3) == "alert 1 after 3 more days like today"
+  expect said(3, none) == "alert 1 after 3 more days like today at the soonest, or perhaps never"
+  expect said(0, none) == "alert 1 may be reached already, or never with days like today"
+  expect said(none, none) == "alert 1 isn't reached by any number of days like today"
+}
+
+test "a site's name can't add a line or move the cursor" {
+  text = site(Assessment { site: "a\nb\u{1b}[2J", finding: none, left_out: [] }, alerts())
+  expect text.lines().size == 1 and not text.contains("\u{1b}")
+}
