@@ -4,13 +4,13 @@ import cli
 import io
 import system
 import time { Date, Year }
-import ./reef/assess { Policy }
+import ./reef/assess { DepthBand, Policy }
 import ./reef/heat { MinExcess }
 import ./reef/levels { Scale, Threshold }
 import ./reef/logbook { Logbook }
 import ./reef/logger_csv
 import ./reef/report
-import ./reef/units { Celsius, DegreeWeeks, TemperatureRange }
+import ./reef/units { Celsius, DegreeWeeks, Depth, TemperatureRange }
 import ./reef/window { WindowDays }
 
 // Reports each reef site's heat stress level, from CSV with the columns site, depth, time and
@@ -23,6 +23,7 @@ data Options {
   today: Date?,  // the day to assess, or else the last one in the readings
   window_days: WindowDays = assess.usual_window_days,  // how long heat stays in the window
   min_excess: MinExcess = 0,  // the smallest daily excess that counts, in °C
+  depths: (Depth, Depth)?,  // use only the loggers in this band, in metres
 }
 
 Options is cli.Cli {
@@ -32,7 +33,8 @@ Options is cli.Cli {
   thresholds as "--threshold NAME=WEEKS",
   today as "--today DATE",
   window_days as "--window DAYS",
-  min_excess as "--min-excess DEGREES"
+  min_excess as "--min-excess DEGREES",
+  depths as "--depths FROM TO"
 }
 
 data Failure { exit_code: u8, message: Text }
@@ -63,7 +65,19 @@ fn Options.policy(self) -> Policy {
     fail wrong_option("--threshold: {e}")
   }
 
-  Policy { baseline_years, scale, window_days: @window_days, min_excess: @min_excess }
+  Policy {
+    baseline_years,
+    scale,
+    window_days: @window_days,
+    min_excess: @min_excess,
+    depths: @depth_band(),
+  }
+}
+
+fn Options.depth_band(self) -> DepthBand? {
+  (shallowest, deepest) = try @depths
+  if shallowest > deepest { fail wrong_option("--depths: FROM is deeper than TO") }
+  DepthBand { shallowest, deepest }
 }
 
 fn Options.plausible_range(self) -> TemperatureRange {

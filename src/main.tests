@@ -60,12 +60,20 @@ test "standard input is read, and a site with no baseline gets no level" with sc
   expected = """
     Heat stress on 2024-03-04, over 84 days
 
-    Heron: no level, since no depth has a full baseline
+    Heron: no level, since every depth is left out
       left out  2 m has no baseline readings
 
     """
   with_tool(() => {
     expect run_command(team, input: recent) == CommandResult { stdout: expected }
+  })
+}
+
+test "depths outside the chosen band are named" with scenarios {
+  with_tool(() => {
+    expect run_command("past recent {team} --depths 5 10").stdout.ends_with(
+      "Heron: no level, since every depth is left out\n  left out  2 m is outside the chosen depths\n"
+    )
   })
 }
 
@@ -95,7 +103,9 @@ test "settings that make no sense are refused" with scenarios {
       == refusal(2, "--threshold: there are no thresholds")
     expect run_command("past --baseline soon --plausible 20 34 --threshold a=1")
       == refusal(2, "--baseline: expected years such as 2012-2015,2018")
-    for wrong in ["--window 0", "--min-excess -1", "--today 2023-02-29", "--threshold b=1"] {
+    for wrong in [
+      "--window 0", "--min-excess -1", "--today 2023-02-29", "--threshold b=1", "--depths 9 2",
+    ] {
       expect run_command("past {team} {wrong}").exit_code == 2
     }
   })

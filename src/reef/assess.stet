@@ -11,18 +11,27 @@ import ./window { Window, WindowDays }
 // Twelve weeks, as for NOAA's Degree Heating Weeks.
 pub const usual_window_days = 84
 
+// Both ends are included.
+pub data DepthBand { shallowest: Depth, deepest: Depth } where shallowest <= deepest
+
 pub data Policy {
   baseline_years: Set<Year>,
   scale: Scale,
   window_days: WindowDays = usual_window_days,
   min_excess: MinExcess = 0,
+  depths: DepthBand? = none,
 }
 
-// `finding` is none if none of the site's depths has a full baseline.
+fn Policy.covers(self, depth: Depth) -> Bool {
+  @depths is not some(band) or band.shallowest <= depth <= band.deepest
+}
+
+// `finding` is none if all of the site's depths are left out.
 pub data Assessment { site: Text, finding: Finding?, left_out: List<LeftOut> }
 
-// A depth that takes no part, because these months have no usable reading in the baseline years.
-pub data LeftOut { depth: Depth, missing_months: List<Month> }
+// A depth that takes no part. Its `missing_months` have no usable reading in the baseline years.
+pub data LeftOut { depth: Depth, reason: Reason }
+pub type Reason = outside_band | missing_months(List<Month>)
 
 pub data Finding { depths: List<Depth>, baseline: Baseline, stress: Stress, gaps: Gaps }
 
@@ -41,12 +50,17 @@ fn site(logbook: Logbook, name: Str, policy: Policy, window: Window) -> Assessme
   by_depth = logbook.sites[name].depths
   var depths = List<Depth>(), normals = List<Normals>(), left_out = List<LeftOut>()
   for depth in by_depth.keys().sorted() {
+    if not policy.covers(depth) {
+      left_out.push(LeftOut { depth, reason: :outside_band })
+      continue
+    }
+
     match baseline.climate(by_depth[depth], policy.baseline_years) {
       :known(months) => {
         depths.push(depth)
         normals.push(months)
       }
-      :missing(missing_months) => left_out.push(LeftOut { depth, missing_months })
+      :missing(months) => left_out.push(LeftOut { depth, reason: :missing_months(months) })
     }
   }
 
@@ -78,6 +92,7 @@ fn gaps(series: [Series], policy: Policy, window: Window) -> Gaps {
 pub fn stress(gauge: Gauge, scale: Scale, days: [TemperatureRange]) -> Stress {
   require days.size > 0
   claim result.heat == gauge.bounds(days) and result.verdict == scale.verdict(result.heat)
+  claim result.rises == outlook.rises(result.verdict, gauge, scale, days)
 
   bounds = gauge.bounds(days)
   verdict = scale.verdict(bounds)

@@ -47,10 +47,26 @@ test "a depth without a full baseline is named and takes no part" {
   for name in ["old", "new"] { logbook.add_in_march(name, 20, 1, 22) }
 
   found = sites(logbook, policy_of(1), date_of(2024, 3, 1))
-  left_out = [LeftOut { depth: 20, missing_months: [1, 2, 3, 4, 5, 6, 7, 8, 9, 10, 11, 12] }]
+  left_out = [
+    LeftOut { depth: 20, reason: :missing_months([1, 2, 3, 4, 5, 6, 7, 8, 9, 10, 11, 12]) },
+  ]
   expect found[0].finding is none and found[0].left_out == left_out
   expect found[1].finding?.stress.heat == Bounds { low: 4, high: 4 }
     and found[1].left_out == left_out
+}
+
+test "a retired depth keeps the level uncertain until the band leaves it out" {
+  var logbook = empty_logbook()
+  logbook.add_baseline("a", 2, 28)
+  logbook.add_baseline("a", 9, 26)
+  logbook.add_in_march("a", 2, 1, 32)
+  today = date_of(2024, 3, 1)
+  expect sites(logbook, policy_of(1), today)[0].finding?.stress.verdict == :range(0, 1)
+
+  shallow = Policy { ..policy_of(1), depths: DepthBand { shallowest: 2, deepest: 2 } }
+  found = sites(logbook, shallow, today)[0]
+  expect found.finding?.baseline.temperature == 28 and found.finding?.stress.verdict == :single(1)
+  expect found.left_out == [LeftOut { depth: 9, reason: :outside_band }]
 }
 
 test "a site that has fallen silent may be at any level" {

@@ -44,6 +44,7 @@ pub fn days_to_reach(gauge: Gauge, window: [Celsius], threshold: DegreeWeeks) ->
 
 pub fn rise_to(level: Level, gauge: Gauge, scale: Scale, days: [TemperatureRange]) -> Rise {
   require days.size > 0, 1 <= level <= scale.thresholds.size
+  claim result.level == level
 
   threshold = scale.thresholds[level - 1].at
   Rise {
@@ -56,6 +57,14 @@ pub fn rise_to(level: Level, gauge: Gauge, scale: Scale, days: [TemperatureRange
 // Returns the rise from each level that the site may be at, apart from the top of the scale.
 pub fn rises(verdict: Verdict, gauge: Gauge, scale: Scale, days: [TemperatureRange]) -> List<Rise> {
   require days.size > 0
+
+  // No level in the range is skipped, and each is given the level just above it.
+  spec above_last = min(verdict.highest() + 1, scale.thresholds.size)
+
+  claim result.size == max(0, above_last - verdict.lowest())
+  claim every i in 0..result.size {
+    result[i] == rise_to(verdict.lowest() + i + 1, gauge, scale, days)
+  }
 
   var found = List<Rise>()
   for level in verdict.lowest()..min(verdict.highest() + 1, scale.thresholds.size) {

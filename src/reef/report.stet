@@ -12,7 +12,7 @@ pub fn site(assessment: Assessment, scale: Scale) -> Text {
   var lines: List<Text> = match assessment.finding {
     some(finding) =>
       ["{assessment.site}: {level(finding.stress.verdict, scale)}"] + details(finding, scale)
-    none => ["{assessment.site}: no level, since no depth has a full baseline"]
+    none => ["{assessment.site}: no level, since every depth is left out"]
   }
 
   for depth in assessment.left_out { lines.push(detail("left out", left_out(depth))) }
@@ -68,10 +68,16 @@ fn gaps(found: Gaps) -> Text {
     + "{found.set_aside_in_baseline} in the baseline years"
 }
 
-fn left_out(depth: LeftOut) -> Text {
-  if depth.missing_months.size == 12 { return "{metres(depth.depth)} has no baseline readings" }
-  months = depth.missing_months.map(number => Text(month(number))).join(", ")
-  "{metres(depth.depth)} has no baseline readings for {months}"
+fn left_out(left: LeftOut) -> Text {
+  depth = metres(left.depth)
+  match left.reason {
+    :outside_band => "{depth} is outside the chosen depths"
+    :missing_months(months) if months.size == 12 => "{depth} has no baseline readings"
+    :missing_months(months) => {
+      names = months.map(number => Text(month(number)))
+      "{depth} has no baseline readings for {names.join(", ")}"
+    }
+  }
 }
 
 fn weeks(heat: Bounds) -> Text {
