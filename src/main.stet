@@ -120,7 +120,7 @@ fn run(options: Options) {
 }
 
 fn main() -> u8 {
-  options = cli.read<Options>("reef-heat") catch e { return cli.report(e) }
+  options = cli.read<Options>("reef-heat", reject_repeats: true) catch e { return cli.report(e) }
   run(options) catch failure {
     return io.report(failure.exit_code, "reef-heat: {system.unquoted_line(failure.message)}")
   }

@@ -103,6 +103,8 @@ test "settings that make no sense are refused" with scenarios {
       == refusal(2, "--threshold: there are no thresholds")
     expect run_command("past --baseline soon --plausible 20 34 --threshold a=1")
       == refusal(2, "--baseline: expected years such as 2012-2015,2018")
+    expect run_command("past {team} --depths 9 2") == refusal(2, "--depths: FROM is deeper than TO")
+    expect run_command("past {team} --baseline 2016").exit_code == 2
     for wrong in [
       "--window 0", "--min-excess -1", "--today 2023-02-29", "--threshold b=1", "--depths 9 2",
     ] {
