@@ -22,3 +22,22 @@
 4. Whatever plausible temperatures the gaps really had, the true heat and level are inside the reported range.
 5. The days until the next level allow for old heat leaving the window, and the true count is inside the reported range.
 6. A site is judged against its own warmest normal month, and gets no level if that can't be known.
+
+## Other rules
+
+- A reading belongs to the date that is written in it, whatever its zone. Give times in the site's local time.
+- Sites are told apart by their exact names, and depths by their values to the millimetre, so give each
+  mooring one nominal depth.
+- A depth's temperature for a day is the mean of its plausible readings, from all loggers. A repeated row is one more reading.
+- A depth's normal for a month is the mean of its logged days in the baseline years, even those after the day assessed.
+  A site's normal is the mean of its depths' normals. Of months that tie, the first is named.
+- A depth needs a usable reading in each of the twelve months of the baseline years. Otherwise it is named and
+  left out of both the baseline and the window. A site with no depth left gets no level, and the command still exits with 0.
+- A temperature that is blank, `NA`, `NaN` or implausible is an unusable reading. Its date still counts as the last date.
+  Any other bad row stops the run, with its file and line, and no report is printed.
+- Readings and means are rounded to 0.001 °C. A plausible range has to lie within -100 to 100 °C.
+- A level starts exactly at its threshold, which may have two decimal places. Below the first, the level is "no alert".
+- Both bounds of the heat are printed rounded down, so that neither shows a threshold that it hasn't reached.
+- If today has a gap, the days like it have the same range of temperatures.
+- A rise counts on the first day that the level is reached, even if the heat would fall again later.
+- Sites are reported in order of name. Only `--threshold` may be repeated.

@@ -1,0 +1,25 @@
+// Calls the library directly, with made-up readings for one site.
+import time { Date }
+import /src/reef/assess { Policy }
+import /src/reef/levels { Scale, Threshold }
+import /src/reef/logbook { Logbook, Reading }
+import /src/reef/report
+import /src/reef/units { TemperatureRange }
+
+fn main() {
+  var logbook = Logbook(TemperatureRange { low: 20, high: 33 })
+  for date in Date { year: 2019, month: 1, day: 1 }.through(Date { year: 2019, month: 12, day: 31 }) {
+    logbook.add(Reading { site: "Heron", depth: 3, date, temperature: 27 })
+  }
+
+  today = Date { year: 2024, month: 3, day: 31 }
+  for date in Date { year: 2024, month: 1, day: 1 }.through(today) {
+    logbook.add(Reading { site: "Heron", depth: 3, date, temperature: 27.5 })
+  }
+
+  scale = Scale([Threshold { name: "alert 1", at: 4 }, Threshold { name: "alert 2", at: 8 }])
+  policy = Policy { baseline_years: Set.of([2019]), scale }
+  for assessment in assess.sites(logbook, policy, today) {
+    Console.print(report.site(assessment, scale))
+  }
+}
