@@ -8,7 +8,11 @@ import /src/reef/units { TemperatureRange }
 
 fn main() {
   var logbook = Logbook(TemperatureRange { low: 20, high: 33 })
-  for date in Date { year: 2019, month: 1, day: 1 }.through(Date { year: 2019, month: 12, day: 31 }) {
+  for date in Date { year: 2019, month: 1, day: 1 }.through(Date {
+    year: 2019,
+    month: 12,
+    day: 31,
+  }) {
     logbook.add(Reading { site: "Heron", depth: 3, date, temperature: 27 })
   }
 

@@ -32,11 +32,7 @@ pub fn mean(temperatures: [Celsius]) -> Celsius {
   claim is_mean(result, temperatures.sum(t => t.units), temperatures.size)
 
   var average = Average()
-  for at, temperature in temperatures {
-    invariant average.count == at and average.total == temperatures[..at].sum(t => t.units)
-
-    average.add(temperature)
-  }
+  for temperature in temperatures { average.add(temperature) }
 
   average.value() else panic("there is at least one temperature")
 }

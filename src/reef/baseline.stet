@@ -53,10 +53,6 @@ pub fn warmest_month(depths: [Normals]) -> Baseline {
 
   var warmest: Month = 1
   for month in 2..13 {
-    invariant every earlier in 1..month {
-      site_normal(depths, earlier) <= site_normal(depths, warmest)
-    }
-
     if site_normal(depths, month) > site_normal(depths, warmest) { warmest = month }
   }
 

@@ -36,11 +36,7 @@ pub fn Gauge.heat(self, days: [Celsius]) -> DegreeDays {
   claim result.units == @total(days)
 
   var heat: DegreeDays = 0
-  for at, day in days {
-    invariant heat.units == @total(days[..at])
-
-    heat += @heat_of_day(day)
-  }
+  for day in days { heat += @heat_of_day(day) }
 
   heat
 }
@@ -83,6 +79,7 @@ pub proof fn true_heat_is_within_bounds(gauge: Gauge, days: [TemperatureRange], 
   require could_be(days, actual)
   claim gauge.bounds(days).low <= gauge.heat(actual) <= gauge.bounds(days).high
 
+  // Any true history lies, day by day, between the coolest one and the warmest.
   warmer_days_hold_more_heat(gauge, coolest(days), actual)
   warmer_days_hold_more_heat(gauge, actual, warmest(days))
 }

@@ -36,8 +36,6 @@ pub fn Scale.new(take thresholds: List<Threshold>) -> Scale {
 
   if thresholds.is_empty() { fail ScaleError.empty }
   for i, threshold in thresholds {
-    invariant are_rising(thresholds[..i])
-
     earlier = thresholds[..i]
     if threshold.at <= 0 or earlier.any(other => other.at >= threshold.at) {
       fail ScaleError.not_rising

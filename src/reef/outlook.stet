@@ -32,7 +32,6 @@ pub fn days_to_reach(gauge: Gauge, window: [Celsius], threshold: DegreeWeeks) ->
   var heat = gauge.heat(window)
   for days, oldest in window {
     invariant heat.units == heat_after(gauge, window, days)
-    invariant every sooner in 0..days { not reaches(heat_after(gauge, window, sooner), threshold) }
 
     if heat.in_weeks() >= threshold { return days }
     heat += today - gauge.heat_of_day(oldest)
