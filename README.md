@@ -71,7 +71,7 @@ These are proved, for every call that returns:
   implausible one changes no temperature.
 - No month's normal at a site is warmer than its baseline, which is the normal of the month named.
 
-These are only tested: filing readings under their site and depth, working out the monthly normals,
+These are only tested: filing readings by site, depth and date, working out the monthly normals,
 choosing the depths, joining the steps above in `assess.sites`, reading CSV and options, and the
 report's wording. The tests compare whole assessments with a plain model, and run the built command
 on a million readings.

@@ -24,7 +24,9 @@ pub fn Average.value(self) -> Celsius? {
   claim if result is some(mean) { is_mean(mean, @total, @count) }
 
   if @count == 0 { return none }
-  Celsius.units((2 * @total + @count).floor_div(2 * @count))
+  whole = @total.floor_div(@count)
+  rest = @total.floor_mod(@count)
+  Celsius.units(if rest >= @count - rest { whole + 1 } else { whole })
 }
 
 pub fn mean(temperatures: [Celsius]) -> Celsius {

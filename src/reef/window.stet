@@ -85,3 +85,28 @@ pub proof fn true_mean_is_within_the_site_range(depths: [TemperatureRange], actu
   average.warmer_temperatures_have_a_higher_mean(coolest(depths), actual)
   average.warmer_temperatures_have_a_higher_mean(actual, warmest(depths))
 }
+
+// Whatever the silent depths really were, the day's range holds the site's true temperature.
+pub proof fn silent_depths_hide_nothing(
+  depths: [Series],
+  day: DayNumber,
+  plausible: TemperatureRange,
+  actual: [Celsius],
+) {
+  require 0 < depths.size == actual.size
+  require every i in 0..depths.size {
+    match depths[i].temperature(day) {
+      some(temperature) => actual[i] == temperature
+      none => plausible.low <= actual[i] <= plausible.high
+    }
+  }
+
+  claim if day_range(depths, day, plausible) returns range and mean(actual) returns truth {
+    range.low <= truth <= range.high
+  }
+
+  true_mean_is_within_the_site_range(
+    depths.map(series => depth_range(series, day, plausible)),
+    actual,
+  )
+}
