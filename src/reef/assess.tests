@@ -1,5 +1,7 @@
 import ./levels { Threshold }
 import ./logbook { Reading }
+import ./model
+import ./surveys { Row, Survey }
 
 fn date_of(year: Int, month: Int, day: Int) -> Date {
   Date.of(year, month, day) else panic("not a date")
@@ -79,86 +81,85 @@ test "a site that has fallen silent may be at any level" {
   expect finding.gaps == Gaps { days: 84, set_aside_in_window: 0, set_aside_in_baseline: 1 }
 }
 
-// What follows is a slow model of the spec, in thousandths of a degree. It calls none of the
-// library.
+test "every part of every assessment matches the model" (seed: Int) {
+  survey = surveys.draw(seed)
+  expect survey.assessed() == model.expected(survey)
+}
+
+// If the surveys stopped reaching a kind of case, the model would pass without having tried it.
+test "the model is compared on every kind of answer" {
+  var found = List<Assessment>()
+  for seed in 0..100 {
+    survey = surveys.draw(seed)
+    assessed = survey.assessed()
+    expect assessed == model.expected(survey)
+    found += assessed
+  }
+
+  findings = found.filter_map(one => one.finding)
+  reasons = found.flat_map(one => one.left_out.map(left => left.reason))
+  rises = findings.flat_map(one => one.stress.rises)
+  expect found.any(one => one.finding is none)
+  expect found.any(one => one.finding is not none and one.left_out.size > 0)
+  expect reasons.has(:outside_band) and reasons.any(reason => reason is :missing_months(_))
+  expect findings.any(one => one.depths.size == 3)
+    and findings.any(one => one.stress.today.low < one.stress.today.high)
+  expect every month in 1..=12 { findings.any(one => one.baseline.month == month) }
+  expect findings.any(one => one.baseline.temperature < 0)
+  expect every level in 0..=3 { findings.any(one => one.stress.verdict == :single(level)) }
+  expect findings.any(one => one.stress.verdict == :range(0, 3))
+  expect findings.any(one => one.gaps.days == 0)
+  expect findings.any(
+    one => one.gaps.set_aside_in_window > 0 and one.gaps.set_aside_in_baseline > 0
+  )
+  expect rises.any(rise => rise.soonest is none) and rises.any(rise => rise.soonest == 0)
+  expect rises.any(rise => rise.soonest is some(a) and rise.latest is some(b) and 0 < a < b)
+}
+
+test "a second set of loggers that read the same, in another order, changes no temperature" (
+  seed: Int,
+) {
+  survey = surveys.draw(seed)
+  doubled = Survey { ..survey, rows: survey.rows.reversed() + survey.rows }.assessed()
+  for i, once in survey.assessed() {
+    expect doubled[i].left_out == once.left_out
+    expect doubled[i].finding?.baseline == once.finding?.baseline
+    expect doubled[i].finding?.stress == once.finding?.stress
+  }
+}
+
+// Readings that are generated one by one shrink to a small example, which a seed doesn't.
 type MarchDay = Int where 1 <= it <= 6
 type ShortWindow = Int where 1 <= it <= 5
 type Thousandths = Int where 26_000 <= it <= 35_000
 data Sample { is_deep: Bool, day: MarchDay, value: Thousandths? }
 
-fn model_mean(values: [Int]) -> Int { (values.sum() * 10 / values.size + 5) / 10 }
+fn survey_of(samples: [Sample], policy: Policy) -> Survey {
+  var rows = samples.map(one => Row {
+    site: "a",
+    depth: if one.is_deep { 9 } else { 2 },
+    date: date_of(2024, 3, one.day),
+    temperature: one.value.map(value => Celsius.units(value)),
+  })
 
-fn model_day(samples: [Sample], day: Int, gap: Int) -> Int {
-  model_mean([false, true].map(is_deep => {
-    values =
-      samples.filter(one => one.is_deep == is_deep and one.day == day).filter_map(one => one.value)
-    kept: List<Int> = values.filter(value => value <= 34_000).map(value => Int(value))
-    if kept.is_empty() { gap } else { model_mean(kept) }
-  }))
-}
-
-data Model { samples: List<Sample>, size: Int, min_excess: Int }
-
-// The heat `ahead` days after 5 March, with `gap` in every gap. The baseline is 27.5.
-fn Model.heat(self, gap: Int, ahead: Int) -> Int {
-  var total = 0
-  for day in 6 + ahead - @size..=5 + ahead {
-    above = model_day(@samples, min(day, 5), gap) - 27_500
-    if above >= @min_excess { total += above }
+  for month in 1..=12 {
+    rows.push(Row { site: "a", depth: 2, date: date_of(2015, month, 15), temperature: 28 })
+    rows.push(Row { site: "a", depth: 9, date: date_of(2015, month, 15), temperature: 27 })
   }
 
-  total
-}
-
-fn Model.level(self, gap: Int, ahead: Int) -> Int {
-  total = @heat(gap, ahead)
-  [3500, 7000, 14_000].count(at => total >= at)
-}
-
-fn Model.days_to(self, level: Int, gap: Int) -> Int? {
-  for ahead in 0..12 {
-    if @level(gap, ahead) >= level { return ahead }
-  }
-
-  none
-}
-
-fn finding_from(samples: [Sample], policy: Policy) -> Finding {
-  var logbook = empty_logbook()
-  logbook.add_baseline("a", 2, 28)
-  logbook.add_baseline("a", 9, 27)
-  for one in samples {
-    logbook.add_in_march(
-      "a",
-      if one.is_deep { 9 } else { 2 },
-      one.day,
-      one.value.map(v => Celsius.units(v)),
-    )
-  }
-
-  sites(logbook, policy, date_of(2024, 3, 5))[0].finding else panic("no baseline")
+  Survey { rows, plausible: empty_logbook().plausible, policy, today: date_of(2024, 3, 5) }
 }
 
 test "an assessment matches the model" (samples: List<Sample>, size: ShortWindow, is_noaa: Bool) {
-  model = Model { samples, size, min_excess: if is_noaa { 1000 } else { 0 } }
-  found = finding_from(samples, policy_of(size, if is_noaa { 1 } else { 0 })).stress
-  expect found.heat.low.units == model.heat(20_000, 0)
-  expect found.heat.high.units == model.heat(34_000, 0)
-
-  low = model.level(20_000, 0)
-  high = model.level(34_000, 0)
-  expect found.verdict == if low == high { Verdict.single(low) } else { Verdict.range(low, high) }
-  expect found.rises == [1, 2, 3].filter(level => low <= level - 1 <= high).map(level => Rise {
-    level,
-    soonest: model.days_to(level, 34_000),
-    latest: model.days_to(level, 20_000),
-  })
+  survey = survey_of(samples, policy_of(size, if is_noaa { 1 } else { 0 }))
+  expect survey.assessed() == model.expected(survey)
 }
 
 test "a second set of loggers that read the same, in another order, changes nothing" (
   samples: List<Sample>,
   size: ShortWindow,
 ) {
-  expect finding_from(samples.reversed() + samples, policy_of(size)).stress
-    == finding_from(samples, policy_of(size)).stress
+  twice = survey_of(samples.reversed() + samples, policy_of(size)).assessed()[0].finding
+  once = survey_of(samples, policy_of(size)).assessed()[0].finding else panic("no baseline")
+  expect twice?.stress == once.stress
 }
