@@ -19,9 +19,16 @@ pub spec fn is_mean(mean: Celsius, total: Int, count: Int) -> Bool {
   (2 * mean.units - 1) * count <= 2 * total < (2 * mean.units + 1) * count
 }
 
+// The same mean as a number of thousandths, for claims that go on to use it.
+pub spec fn mean_of(total: Int, count: Int) -> Int {
+  opaque
+  if count <= 0 { 0 } else { (2 * total + count).floor_div(2 * count) }
+}
+
 pub fn Average.value(self) -> Celsius? {
   claim (result is none) == (@count == 0)
   claim if result is some(mean) { is_mean(mean, @total, @count) }
+  claim if result is some(mean) { mean.units == mean_of(@total, @count) }
 
   if @count == 0 { return none }
   whole = @total.floor_div(@count)
@@ -32,6 +39,7 @@ pub fn Average.value(self) -> Celsius? {
 pub fn mean(temperatures: [Celsius]) -> Celsius {
   require temperatures.size > 0
   claim is_mean(result, temperatures.sum(t => t.units), temperatures.size)
+  claim result.units == mean_of(temperatures.sum(t => t.units), temperatures.size)
 
   var average = Average()
   for temperature in temperatures { average.add(temperature) }
