@@ -1,6 +1,6 @@
 // Lays out a site's recent days, with the plausible range standing in for each gap.
 import time { DayNumber }
-import ./average { mean }
+import ./average { mean, mean_of }
 import ./heat { coolest, could_be, warmest }
 import ./logbook { Series }
 import ./units { Celsius, TemperatureRange }
@@ -15,6 +15,17 @@ pub fn Window.first(self) -> Int { @today - @days + 1 }
 
 // A window may reach back before the calendar starts, where nothing was measured.
 fn measured(series: Series, day: Int) -> Celsius? { series.temperature(try DayNumber.of(day)) }
+
+// A depth's temperature on a day, with `gap` standing in if it was silent.
+spec fn depth_temperature(series: Series, day: Int, gap: Celsius) -> Celsius {
+  known = DayNumber.of(day) else return gap
+  series.temperature(known) else gap
+}
+
+// The same for a site, in thousandths of a degree. Each depth has the same weight.
+pub spec fn site_temperature(depths: [Series], day: Int, gap: Celsius) -> Int {
+  mean_of(depths.sum(series => depth_temperature(series, day, gap).units), depths.size)
+}
 
 fn depth_range(series: Series, day: Int, plausible: TemperatureRange) -> TemperatureRange {
   claim match measured(series, day) {
@@ -35,7 +46,25 @@ fn site_range(depths: [TemperatureRange]) -> TemperatureRange {
 fn day_range(depths: [Series], day: Int, plausible: TemperatureRange) -> TemperatureRange {
   require depths.size > 0
 
+  // The range is no wider than the gaps make it, so a fully measured day is exact.
+  claim result.low.units == site_temperature(depths, day, plausible.low)
+  claim result.high.units == site_temperature(depths, day, plausible.high)
+
   site_range(depths.map(series => depth_range(series, day, plausible)))
+}
+
+// Whether `days` are this window's, oldest first, with each gap at its coolest and its warmest.
+pub spec fn Window.is_laid_out(
+  self,
+  days: [TemperatureRange],
+  depths: [Series],
+  plausible: TemperatureRange,
+) -> Bool {
+  days.size == @days and every i in 0..days.size {
+    day = @today - (@days - 1 - i)
+    days[i].low.units == site_temperature(depths, day, plausible.low)
+      and days[i].high.units == site_temperature(depths, day, plausible.high)
+  }
 }
 
 pub fn Window.temperatures(
@@ -51,11 +80,20 @@ pub fn Window.temperatures(
     result[@days - 1 - age] == day_range(depths, @today - age, plausible)
   }
 
+  claim @is_laid_out(result, depths, plausible)
+
   List.filled_by(@days, i => day_range(depths, @first() + i, plausible))
+}
+
+pub spec fn has_gap(depths: [Series], day: Int) -> Bool {
+  known = DayNumber.of(day) else return depths.size > 0
+  depths.any(series => series.temperature(known) is none)
 }
 
 // Counts the days on which some depth has no usable reading.
 pub fn Window.gap_days(self, depths: [Series]) -> Int {
+  claim result == range_list(@today - @days + 1, @today + 1).count(day => has_gap(depths, day))
+
   var count = 0
   for day in @first()..=@today {
     if depths.any(series => measured(series, day) is none) { count += 1 }
