@@ -1,9 +1,11 @@
 // The library's entry point: give `sites` a Logbook and the team's Policy.
+part assess_rules
+
 import time { Date, Month, Year }
 import ./baseline { Baseline, Normals }
 import ./heat { Bounds, Gauge, MinExcess, could_be }
 import ./levels { Scale, Verdict }
-import ./logbook { Logbook, Series }
+import ./logbook { Logbook, Series, Site }
 import ./outlook { Rise }
 import ./units { Celsius, Depth, TemperatureRange }
 import ./window { Window, WindowDays }
@@ -42,14 +44,34 @@ pub data Gaps { days: Int, set_aside_in_window: Int, set_aside_in_baseline: Int 
 
 // Assesses every site in the logbook as of `today`, in order of name.
 pub fn sites(logbook: Logbook, policy: Policy, today: Date) -> List<Assessment> {
+  claim result.map(found => found.site) == logbook.sites.keys().sorted()
+  claim every found in result {
+    is_assessment(found, logbook, policy, Window {
+      today: today.day_number(),
+      days: policy.window_days,
+    })
+  }
+
   window = Window { today: today.day_number(), days: policy.window_days }
   logbook.sites.keys().sorted().map(name => site(logbook, name, policy, window))
 }
 
 fn site(logbook: Logbook, name: Str, policy: Policy, window: Window) -> Assessment {
+  claim result.site == name and is_assessment(result, logbook, policy, window)
+
   by_depth = logbook.sites[name].depths
+  spec here = logbook.sites[name]
   var depths = List<Depth>(), normals = List<Normals>(), left_out = List<LeftOut>()
-  for depth in by_depth.keys().sorted() {
+  all = by_depth.keys().sorted()
+  for at, depth in all {
+    invariant depths == all[..at].filter(one => policy.takes(here, one))
+    invariant left_out.map(left => left.depth)
+      == all[..at].filter(one => not policy.takes(here, one))
+    invariant normals.size == depths.size and every i in 0..depths.size {
+      by_depth.has(depths[i])
+        and baseline.are_normals_of(normals[i], by_depth[depths[i]], policy.baseline_years)
+    }
+
     if not policy.covers(depth) {
       left_out.push(LeftOut { depth, reason: :outside_band })
       continue
@@ -69,6 +91,8 @@ fn site(logbook: Logbook, name: Str, policy: Policy, window: Window) -> Assessme
   // The baseline and the window use the same depths, or a change of depth would pass for heat.
   series = depths.map(depth => by_depth[depth])
   warmest = baseline.warmest_month(normals)
+  prove identical(series, series_at(here, depths))
+  proof baseline.normals_agree(normals, series, policy.baseline_years)
   gauge = Gauge { baseline: warmest.temperature, min_excess: policy.min_excess }
   finding = Finding {
     depths,
@@ -77,6 +101,7 @@ fn site(logbook: Logbook, name: Str, policy: Policy, window: Window) -> Assessme
     gaps: gaps(series, policy, window),
   }
 
+  prove is_finding_of(finding, series, logbook.plausible, policy, window)
   Assessment { site: name, finding, left_out }
 }
 
@@ -93,6 +118,7 @@ pub fn stress(gauge: Gauge, scale: Scale, days: [TemperatureRange]) -> Stress {
   require days.size > 0
   claim result.heat == gauge.bounds(days) and result.verdict == scale.verdict(result.heat)
   claim result.rises == outlook.rises(result.verdict, gauge, scale, days)
+  claim is_stress_of(result, gauge, scale, days.map(day => day.low), days.map(day => day.high))
 
   bounds = gauge.bounds(days)
   verdict = scale.verdict(bounds)

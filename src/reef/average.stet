@@ -22,6 +22,9 @@ pub spec fn is_mean(mean: Celsius, total: Int, count: Int) -> Bool {
 // The same mean as a number of thousandths, for claims that go on to use it.
 pub spec fn mean_of(total: Int, count: Int) -> Int {
   opaque
+
+  claim if -100_000 * count <= total <= 100_000 * count { -100_000 <= result <= 100_000 }
+
   if count <= 0 { 0 } else { (2 * total + count).floor_div(2 * count) }
 }
 

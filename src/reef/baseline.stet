@@ -17,7 +17,7 @@ pub type Climate = known(Normals) | missing(List<Month>)
 pub data Baseline { month: Month, temperature: Celsius, fewest_days: Int }
 
 // The days of `month` in `years` on which the depth was measured. No day is listed twice.
-pub spec fn logged_days(series: Series, years: Set<Year>, month: Int) -> [DayNumber] {
+spec fn logged_days(series: Series, years: Set<Year>, month: Int) -> [DayNumber] {
   series.days.keys().filter(day => is_baseline_day(series, years, month, day))
 }
 
@@ -104,12 +104,15 @@ fn monthly_averages(series: Series, years: Set<Year>) -> List<Average> {
   months
 }
 
+spec fn mean_normal(depths: [Normals], month: Month) -> Int {
+  mean_of(depths.sum(normals => normals[month - 1].temperature.units), depths.size)
+}
+
 // A site's normal is the mean of its depths' normals. Pooling their days would let the depth that
 // was logged for longest decide it.
 pub fn site_normal(depths: [Normals], month: Month) -> Celsius {
   require depths.size > 0
-  claim result.units
-    == mean_of(depths.sum(normals => normals[month - 1].temperature.units), depths.size)
+  claim result.units == mean_normal(depths, month)
 
   mean(depths.map(normals => normals[month - 1].temperature))
 }
@@ -117,9 +120,9 @@ pub fn site_normal(depths: [Normals], month: Month) -> Celsius {
 // Of months that tie, the first in the year is named.
 pub fn warmest_month(depths: [Normals]) -> Baseline {
   require depths.size > 0
-  claim result.temperature == site_normal(depths, result.month)
-  claim every month in 1..=12 { site_normal(depths, month) <= result.temperature }
-  claim every month in 1..result.month { site_normal(depths, month) < result.temperature }
+  claim result.temperature.units == mean_normal(depths, result.month)
+  claim every month in 1..=12 { mean_normal(depths, month) <= result.temperature.units }
+  claim every month in 1..result.month { mean_normal(depths, month) < result.temperature.units }
 
   var warmest: Month = 1
   for month in 2..13 {
@@ -129,6 +132,27 @@ pub fn warmest_month(depths: [Normals]) -> Baseline {
   fewest_days = depths.flat_map(normals => normals.map(normal => normal.days)).min()
     else panic("each depth has twelve normals")
   Baseline { month: warmest, temperature: site_normal(depths, warmest), fewest_days }
+}
+
+// A site's normal for a month, in thousandths of a degree, from its depths' own days.
+spec fn normal_of(depths: [Series], years: Set<Year>, month: Int) -> Int {
+  mean_of(depths.sum(series => depth_normal(series, years, month)), depths.size)
+}
+
+// Whether `baseline` is the warmest normal month of these depths, and the first of any that tie.
+pub spec fn is_baseline_of(baseline: Baseline, depths: [Series], years: Set<Year>) -> Bool {
+  warmest = baseline.temperature.units
+  warmest == normal_of(depths, years, baseline.month)
+    and every month in 1..=12 { normal_of(depths, years, month) <= warmest }
+    and every month in 1..baseline.month { normal_of(depths, years, month) < warmest }
+}
+
+pub proof fn normals_agree(normals: [Normals], depths: [Series], years: Set<Year>) {
+  require normals.size == depths.size
+  require every i in 0..depths.size { are_normals_of(normals[i], depths[i], years) }
+  claim every month in 1..=12 {
+    mean_normal(normals, month) == normal_of(depths, years, month)
+  }
 }
 
 // Counts the blank and implausible readings in `years`.

@@ -50,6 +50,8 @@ spec fn Slot.tally(self, sites: Map<Text, Site>) -> Tally {
   series.tally(@day)
 }
 
+pub spec fn Site.series(self, depth: Depth) -> Series { @depths.get(depth) else Series {} }
+
 spec fn Series.tally(self, day: DayNumber) -> Tally { @days.get(day) else Tally {} }
 
 // The plausible ones among `values`, in thousandths of a degree.

@@ -15,18 +15,39 @@ pub spec fn heat_after(gauge: Gauge, window: [Celsius], more: Int) -> Int {
   gauge.total(window[replaced..]) + replaced * gauge.excess(today)
 }
 
+// Whether `count` is the fewest days like today that reach `threshold`, or none if no number does.
+pub spec fn is_fewest(
+  count: Int?,
+  gauge: Gauge,
+  window: [Celsius],
+  threshold: DegreeWeeks,
+) -> Bool {
+  (count is not some(days)
+      or (0 <= days <= window.size and reaches(heat_after(gauge, window, days), threshold)))
+    and every sooner: Int {
+      if sooner >= 0 and (count is not some(days) or sooner < days) {
+        not reaches(heat_after(gauge, window, sooner), threshold)
+      }
+    }
+}
+
+// Whether `rise` has the counts for the coolest and the warmest that the window could have been.
+pub spec fn is_rise(
+  rise: Rise,
+  gauge: Gauge,
+  scale: Scale,
+  cool: [Celsius],
+  warm: [Celsius],
+) -> Bool {
+  threshold = scale.thresholds.get(rise.level - 1) else return false
+  is_fewest(rise.soonest, gauge, warm, threshold.at)
+    and is_fewest(rise.latest, gauge, cool, threshold.at)
+}
+
 // Returns the fewest days like today, the last in `window`, that bring its heat to `threshold`.
 pub fn days_to_reach(gauge: Gauge, window: [Celsius], threshold: DegreeWeeks) -> Int? {
   require window.size > 0
-  claim if result is some(days) {
-    0 <= days <= window.size and reaches(heat_after(gauge, window, days), threshold)
-  }
-
-  claim every sooner: Int {
-    if sooner >= 0 and (result is not some(days) or sooner < days) {
-      not reaches(heat_after(gauge, window, sooner), threshold)
-    }
-  }
+  claim is_fewest(result, gauge, window, threshold)
 
   today = gauge.heat_of_day(window[window.size - 1])
   var heat = gauge.heat(window)
@@ -44,6 +65,7 @@ pub fn days_to_reach(gauge: Gauge, window: [Celsius], threshold: DegreeWeeks) ->
 pub fn rise_to(level: Level, gauge: Gauge, scale: Scale, days: [TemperatureRange]) -> Rise {
   require days.size > 0, 1 <= level <= scale.thresholds.size
   claim result.level == level
+  claim is_rise(result, gauge, scale, days.map(day => day.low), days.map(day => day.high))
 
   threshold = scale.thresholds[level - 1].at
   Rise {
@@ -63,6 +85,11 @@ pub fn rises(verdict: Verdict, gauge: Gauge, scale: Scale, days: [TemperatureRan
   claim result.size == max(0, above_last - verdict.lowest())
   claim every i in 0..result.size {
     result[i] == rise_to(verdict.lowest() + i + 1, gauge, scale, days)
+  }
+
+  claim every i, rise in result {
+    rise.level == verdict.lowest() + i + 1
+      and is_rise(rise, gauge, scale, days.map(day => day.low), days.map(day => day.high))
   }
 
   var found = List<Rise>()

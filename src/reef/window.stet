@@ -22,9 +22,11 @@ spec fn depth_temperature(series: Series, day: Int, gap: Celsius) -> Celsius {
   series.temperature(known) else gap
 }
 
-// The same for a site, in thousandths of a degree. Each depth has the same weight.
-pub spec fn site_temperature(depths: [Series], day: Int, gap: Celsius) -> Int {
-  mean_of(depths.sum(series => depth_temperature(series, day, gap).units), depths.size)
+// The same for a site. Each depth has the same weight.
+spec fn site_temperature(depths: [Series], day: Int, gap: Celsius) -> Celsius {
+  Celsius.units(
+    mean_of(depths.sum(series => depth_temperature(series, day, gap).units), depths.size)
+  )
 }
 
 fn depth_range(series: Series, day: Int, plausible: TemperatureRange) -> TemperatureRange {
@@ -47,24 +49,15 @@ fn day_range(depths: [Series], day: Int, plausible: TemperatureRange) -> Tempera
   require depths.size > 0
 
   // The range is no wider than the gaps make it, so a fully measured day is exact.
-  claim result.low.units == site_temperature(depths, day, plausible.low)
-  claim result.high.units == site_temperature(depths, day, plausible.high)
+  claim result.low == site_temperature(depths, day, plausible.low)
+  claim result.high == site_temperature(depths, day, plausible.high)
 
   site_range(depths.map(series => depth_range(series, day, plausible)))
 }
 
-// Whether `days` are this window's, oldest first, with each gap at its coolest and its warmest.
-pub spec fn Window.is_laid_out(
-  self,
-  days: [TemperatureRange],
-  depths: [Series],
-  plausible: TemperatureRange,
-) -> Bool {
-  days.size == @days and every i in 0..days.size {
-    day = @today - (@days - 1 - i)
-    days[i].low.units == site_temperature(depths, day, plausible.low)
-      and days[i].high.units == site_temperature(depths, day, plausible.high)
-  }
+// The site's temperature on each of the window's days, oldest first, if every gap held `gap`.
+pub spec fn Window.history(self, depths: [Series], gap: Celsius) -> [Celsius] {
+  range_list(@today - @days + 1, @today + 1).map(day => site_temperature(depths, day, gap))
 }
 
 pub fn Window.temperatures(
@@ -80,19 +73,24 @@ pub fn Window.temperatures(
     result[@days - 1 - age] == day_range(depths, @today - age, plausible)
   }
 
-  claim @is_laid_out(result, depths, plausible)
+  claim result.map(day => day.low) == @history(depths, plausible.low)
+  claim result.map(day => day.high) == @history(depths, plausible.high)
 
   List.filled_by(@days, i => day_range(depths, @first() + i, plausible))
 }
 
-pub spec fn has_gap(depths: [Series], day: Int) -> Bool {
+spec fn has_gap(depths: [Series], day: Int) -> Bool {
   known = DayNumber.of(day) else return depths.size > 0
   depths.any(series => series.temperature(known) is none)
 }
 
+pub spec fn Window.days_with_a_gap(self, depths: [Series]) -> Int {
+  range_list(@today - @days + 1, @today + 1).count(day => has_gap(depths, day))
+}
+
 // Counts the days on which some depth has no usable reading.
 pub fn Window.gap_days(self, depths: [Series]) -> Int {
-  claim result == range_list(@today - @days + 1, @today + 1).count(day => has_gap(depths, day))
+  claim result == @days_with_a_gap(depths)
 
   var count = 0
   for day in @first()..=@today {
