@@ -1,14 +1,14 @@
 // The library's entry point: give `sites` a Logbook and the team's Policy.
-part assess_rules
+part assess_promises, assess_rules
 
 import time { Date, Month, Year }
 import ./baseline { Baseline, Normals }
 import ./heat { Bounds, Gauge, MinExcess, could_be }
-import ./levels { Scale, Verdict }
-import ./logbook { Logbook, Series, Site }
+import ./levels { Scale, Verdict, reaches }
+import ./logbook { Logbook, Series, Site, each_date_has_its_own_day }
 import ./outlook { Rise }
 import ./units { Celsius, Depth, TemperatureRange }
-import ./window { Window, WindowDays }
+import ./window { Window, WindowDays, true_history }
 
 // Twelve weeks, as for NOAA's Degree Heating Weeks.
 pub const usual_window_days = 84

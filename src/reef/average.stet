@@ -66,6 +66,11 @@ pub proof fn warmer_temperatures_have_a_higher_mean(cooler: [Celsius], warmer: [
   warmer_temperatures_have_a_higher_total(cooler, warmer)
 }
 
+pub proof fn a_higher_total_has_a_higher_mean(lower: Int, higher: Int, count: Int) {
+  require lower <= higher
+  claim mean_of(lower, count) <= mean_of(higher, count)
+}
+
 test "a mean is rounded to the nearest thousandth, and a tie goes up" {
   expect mean([28, 29, 29]) == 28.667
   expect mean([28, 28.001]) == 28.001

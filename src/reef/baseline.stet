@@ -17,7 +17,7 @@ pub type Climate = known(Normals) | missing(List<Month>)
 pub data Baseline { month: Month, temperature: Celsius, fewest_days: Int }
 
 // The days of `month` in `years` on which the depth was measured. No day is listed twice.
-spec fn logged_days(series: Series, years: Set<Year>, month: Int) -> [DayNumber] {
+pub spec fn logged_days(series: Series, years: Set<Year>, month: Int) -> [DayNumber] {
   series.days.keys().filter(day => is_baseline_day(series, years, month, day))
 }
 

@@ -177,3 +177,28 @@ pub proof fn a_day_is_the_mean_of_its_own_readings(
 pub proof fn each_date_has_its_own_day(date: Date) {
   claim Date.from_day_number(date.day_number()) == date
 }
+
+pub proof fn Logbook.only_a_plausible_reading_measures_a_day(
+  self,
+  site: Text,
+  depth: Depth,
+  day: DayNumber,
+) {
+  require @sites.has(site), @sites[site].depths.has(depth)
+  claim (@sites[site].depths[depth].temperature(day) is not none) == any one in @readings {
+    one.site == site
+      and one.depth == depth
+      and one.date.day_number() == day
+      and one.temperature is some(t)
+      and @plausible.low <= t <= @plausible.high
+  }
+
+  a_day_is_the_mean_of_its_own_readings(self, site, depth, day)
+  usable_is_found(Slot { site, depth, day }, @readings, @plausible)
+}
+
+proof fn usable_is_found(slot: Slot, readings: [Reading], plausible: TemperatureRange) {
+  claim (usable(slot.logged(readings), plausible).size > 0) == any one in readings {
+    slot.has(one) and one.temperature is some(t) and plausible.low <= t <= plausible.high
+  }
+}

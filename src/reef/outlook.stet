@@ -105,7 +105,12 @@ pub spec fn is_no_later(first: Int?, second: Int?) -> Bool {
   second is not some(later) or (first is some(earlier) and earlier <= later)
 }
 
-proof fn warmer_days_stay_warmer(gauge: Gauge, cooler: [Celsius], warmer: [Celsius], more: Int) {
+pub proof fn warmer_days_stay_warmer(
+  gauge: Gauge,
+  cooler: [Celsius],
+  warmer: [Celsius],
+  more: Int,
+) {
   require cooler.size == warmer.size, every i in 0..cooler.size { cooler[i] <= warmer[i] }
   claim heat_after(gauge, cooler, more) <= heat_after(gauge, warmer, more)
 

@@ -146,3 +146,85 @@ pub proof fn silent_depths_hide_nothing(
     actual,
   )
 }
+
+// Whether `truth`, which has each depth's temperature for each of the window's days, agrees with
+// what was measured, and is plausible in the gaps.
+pub spec fn Window.could_have_been(
+  self,
+  depths: [Series],
+  plausible: TemperatureRange,
+  truth: [List<Celsius>],
+) -> Bool {
+  truth.size == @days and every i, actual in truth {
+    could_day_be(depths, @today - @days + 1 + i, plausible, actual)
+  }
+}
+
+spec fn could_day_be(
+  depths: [Series],
+  day: Int,
+  plausible: TemperatureRange,
+  actual: [Celsius],
+) -> Bool {
+  actual.size == depths.size and every j, series in depths {
+    if DayNumber.of(day) is some(known) and series.temperature(known) is some(temperature) {
+      actual[j] == temperature
+    } else {
+      plausible.low <= actual[j] <= plausible.high
+    }
+  }
+}
+
+// The site's true temperature on each day.
+pub spec fn true_history(truth: [List<Celsius>]) -> [Celsius] {
+  truth.map(actual => true_temperature(actual))
+}
+
+spec fn true_temperature(actual: [Celsius]) -> Celsius {
+  Celsius.units(mean_of(actual.sum(t => t.units), actual.size))
+}
+
+proof fn day_is_between(
+  depths: [Series],
+  day: Int,
+  plausible: TemperatureRange,
+  actual: [Celsius],
+) {
+  require could_day_be(depths, day, plausible, actual)
+  claim site_temperature(depths, day, plausible.low)
+    <= true_temperature(actual)
+    <= site_temperature(depths, day, plausible.high)
+
+  low = depths.sum(series => depth_temperature(series, day, plausible.low).units)
+  high = depths.sum(series => depth_temperature(series, day, plausible.high).units)
+  total = actual.sum(t => t.units)
+  prove low <= total <= high
+  average.a_higher_total_has_a_higher_mean(low, total, depths.size)
+  average.a_higher_total_has_a_higher_mean(total, high, depths.size)
+}
+
+pub proof fn Window.truth_is_between_the_histories(
+  self,
+  depths: [Series],
+  plausible: TemperatureRange,
+  truth: [List<Celsius>],
+) {
+  require @could_have_been(depths, plausible, truth)
+  claim every i in 0..@days {
+    @history(depths, plausible.low)[i]
+      <= true_history(truth)[i]
+      <= @history(depths, plausible.high)[i]
+  } by {
+    day_is_between(depths, @today - @days + 1 + i, plausible, truth[i])
+  }
+}
+
+pub proof fn Window.without_gaps_there_is_one_history(
+  self,
+  depths: [Series],
+  plausible: TemperatureRange,
+) {
+  claim if @days_with_a_gap(depths) == 0 {
+    @history(depths, plausible.low) == @history(depths, plausible.high)
+  }
+}
