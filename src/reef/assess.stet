@@ -5,7 +5,7 @@ import time { Date, Month, Year }
 import ./baseline { Baseline, Normals }
 import ./heat { Bounds, Gauge, MinExcess, could_be }
 import ./levels { Scale, Verdict, reaches }
-import ./logbook { Logbook, Series, Site, each_date_has_its_own_day }
+import ./logbook { Logbook, Series, Site }
 import ./outlook { Rise }
 import ./units { Celsius, Depth, TemperatureRange }
 import ./window { Window, WindowDays, true_history }

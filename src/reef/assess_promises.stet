@@ -46,8 +46,6 @@ pub proof fn a_level_needs_a_full_baseline(
     } by {
       month_is_logged(logbook, policy, found.site, depth, month)
     }
-  } else {
-    prove not was_logged_in(logbook, policy, found.site, depth, 1)
   }
 }
 
@@ -58,14 +56,7 @@ proof fn month_is_logged(logbook: Logbook, policy: Policy, name: Text, depth: De
   spec days = baseline.logged_days(series, policy.baseline_years, month)
   claim (days.size > 0) == was_logged_in(logbook, policy, name, depth, month)
 
-  if days.size > 0 {
-    logbook.only_a_plausible_reading_measures_a_day(name, depth, days[0])
-    prove every reading in logbook.readings {
-      Date.from_day_number(reading.date.day_number()) == reading.date
-    } by {
-      each_date_has_its_own_day(reading.date)
-    }
-  } else {
+  if days.size == 0 {
     prove every reading in logbook.readings {
       not (reading.site == name
         and reading.depth == depth
@@ -75,7 +66,6 @@ proof fn month_is_logged(logbook: Logbook, policy: Policy, name: Text, depth: De
         and logbook.plausible.low <= t <= logbook.plausible.high)
     } by {
       logbook.only_a_plausible_reading_measures_a_day(name, depth, reading.date.day_number())
-      baseline.each_logged_day_counts_once(series, policy.baseline_years, month, reading.date)
     }
   }
 }
@@ -142,6 +132,7 @@ proof fn stress_allows_for(
   require every i in 0..actual.size { cool[i] <= actual[i] <= warm[i] }
   claim allows_for(told, gauge, scale, actual)
 
+  // More warmth means more heat, both now and after any number of days like today.
   heat.warmer_days_hold_more_heat(gauge, cool, actual)
   heat.warmer_days_hold_more_heat(gauge, actual, warm)
   prove every more: Int {

@@ -50,20 +50,9 @@ pub fn mean(temperatures: [Celsius]) -> Celsius {
   average.value() else panic("there is at least one temperature")
 }
 
-proof fn warmer_temperatures_have_a_higher_total(cooler: [Celsius], warmer: [Celsius]) {
-  require cooler.size == warmer.size, every i in 0..cooler.size { cooler[i] <= warmer[i] }
-  claim cooler.sum(t => t.units) <= warmer.sum(t => t.units)
-
-  if cooler.size > 0 {
-    warmer_temperatures_have_a_higher_total(cooler[..cooler.size - 1], warmer[..warmer.size - 1])
-  }
-}
-
 pub proof fn warmer_temperatures_have_a_higher_mean(cooler: [Celsius], warmer: [Celsius]) {
   require 0 < cooler.size == warmer.size, every i in 0..cooler.size { cooler[i] <= warmer[i] }
   claim if mean(cooler) returns low and mean(warmer) returns high { low <= high }
-
-  warmer_temperatures_have_a_higher_total(cooler, warmer)
 }
 
 pub proof fn a_higher_total_has_a_higher_mean(lower: Int, higher: Int, count: Int) {

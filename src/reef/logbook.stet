@@ -149,12 +149,6 @@ proof fn tally_keeps_up(
   }
 
   claim is_tally_of(after, slot.logged(readings + [reading]), plausible)
-
-  if slot.has(reading) {
-    prove slot.logged(readings + [reading]) == slot.logged(readings) + [reading.temperature]
-  } else {
-    prove slot.logged(readings + [reading]) == slot.logged(readings)
-  }
 }
 
 // However many readings a day had, its one temperature is the mean of its own plausible ones.
@@ -193,7 +187,6 @@ pub proof fn Logbook.only_a_plausible_reading_measures_a_day(
       and @plausible.low <= t <= @plausible.high
   }
 
-  a_day_is_the_mean_of_its_own_readings(self, site, depth, day)
   usable_is_found(Slot { site, depth, day }, @readings, @plausible)
 }
 

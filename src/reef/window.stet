@@ -198,6 +198,8 @@ proof fn day_is_between(
   low = depths.sum(series => depth_temperature(series, day, plausible.low).units)
   high = depths.sum(series => depth_temperature(series, day, plausible.high).units)
   total = actual.sum(t => t.units)
+
+  // The true total lies between the other two, and rounding keeps them in order.
   prove low <= total <= high
   average.a_higher_total_has_a_higher_mean(low, total, depths.size)
   average.a_higher_total_has_a_higher_mean(total, high, depths.size)
