@@ -1,5 +1,7 @@
 // These tests run the real main on a simulated machine.
-import server/scenarios { CommandResult, run_command, start_command }
+import server/scenarios { CommandResult, run_command, start_command, write_file }
+import ./reef/model
+import ./reef/surveys { Row, Survey }
 
 const header = "site,depth,time,temperature\n"
 const team = "--baseline 2015 --plausible 20 34 --threshold watch=1 --threshold alert=2"
@@ -113,10 +115,69 @@ test "settings that make no sense are refused" with scenarios {
   })
 }
 
+test "a mistake on standard input says so" with scenarios {
+  with_tool(() => {
+    expect run_command(team, input: header + "a,2,2024-03-01,warm\n")
+      == refusal(1, "standard input: line 2: the temperature isn't a number, NA, NaN or blank")
+    expect run_command(team, input: header + "a,2,2024-03-01,28\n\"a")
+      == refusal(1, "standard input: line 3: a quote isn't closed")
+  })
+}
+
 test "a reader that goes away ends the tool with 141" with scenarios {
   with_tool(() => {
     process = start_command("past {team}")
     process.close_output()
     expect process.wait_for_exit(1m) == 141
+  })
+}
+
+// Returns the survey's options, apart from the day.
+fn options_of(survey: Survey) -> Text {
+  policy = survey.policy
+  years = policy.baseline_years.map(year => "{year}").join(",")
+  var options = "--baseline {years} --plausible {survey.plausible.low} {survey.plausible.high}"
+  options += " --window {policy.window_days} --min-excess {policy.min_excess}"
+  for level in policy.scale.thresholds { options += " --threshold '{level.name}={level.at}'" }
+  if policy.depths is some(band) { options += " --depths {band.shallowest} {band.deepest}" }
+  options
+}
+
+fn cell(temperature: Celsius?) -> Text { temperature.map(value => value.text()) else "NA" }
+
+// The two files have their columns in different orders, and different ends to their lines.
+fn write_files(rows: [Row]) {
+  var first = Text(header), second = "temperature,logger,time,depth,site\r\n"
+  for i, row in rows {
+    if i < rows.size / 2 {
+      first += "{row.site},{row.depth},{row.date},{cell(row.temperature)}\n"
+    } else {
+      second += "{cell(row.temperature)},L{i},{row.date}T00:30+10:00,{row.depth},{row.site}\r\n"
+    }
+  }
+
+  write_file("first", first)
+  write_file("second", second)
+}
+
+test "the command reports what the model finds, for any files and options" (
+  seed: Int,
+  is_day_given: Bool,
+) with scenarios {
+  var survey = surveys.draw(seed)
+  if not is_day_given {
+    survey.today = survey.rows.map(row => row.date).max() else panic("no rows")
+  }
+
+  days = survey.policy.window_days
+  var expected =
+    "Heat stress on {survey.today}, over {days} {if days == 1 { "day" } else { "days" }}\n"
+  for one in model.expected(survey) { expected += "\n{report.site(one, survey.policy.scale)}" }
+
+  day: Text = if is_day_given { "--today {survey.today}" } else { "" }
+  with_tool(() => {
+    write_files(survey.rows)
+    expect run_command("first second {options_of(survey)} {day}")
+      == CommandResult { stdout: expected }
   })
 }

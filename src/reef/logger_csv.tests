@@ -59,6 +59,27 @@ test "a bad row is refused, with its line" {
   expect read_file("{header}\n{row}") fails Error { line: 3, problem }
 }
 
+fn message_for(contents: Str) -> Text {
+  _ = read_file(contents) catch e { return "{e}" }
+  "no mistake"
+}
+
+test "each mistake has its own words" {
+  expect message_for("") == "line 1: there is no header row"
+  expect message_for("site,depth,time")
+    == "line 1: the header needs exactly one column named temperature"
+  expect message_for("{header},2,2024-02-29,28") == "line 2: the site is blank"
+  expect message_for("{header}a,deep,2024-02-29,28")
+    == "line 2: the depth isn't a number of metres, 0 or more"
+}
+
+test "a row with no temperature is still counted, and sites differ by case but not by spaces" {
+  logbook = read_file("{header}a,2,2024-02-29,\n a ,2,2024-02-29,-9999\nA,2,2024-02-28,28")
+  expect logbook.sites.keys() == ["a", "A"]
+  expect logbook.sites["a"].depths[2].days[leap_day.day_number()].set_aside == 2
+  expect logbook.last_date == leap_day
+}
+
 test "a file needs a header with each column once" {
   expect read_file("") fails Error { line: 1, problem: :no_header }
   expect read_file(each("site,time,temperature", "site,depth,Depth,time,temperature")) fails Error {

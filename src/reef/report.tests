@@ -47,3 +47,37 @@ test "a site's name can't add a line or move the cursor" {
   text = site(Assessment { site: "a\nb\u{1b}[2J", finding: none, left_out: [] }, alerts())
   expect text.lines().size == 1 and not text.contains("\u{1b}")
 }
+
+test "a site at the top level with no gaps shows single values, rounded down" {
+  finding = Finding {
+    depths: [0],
+    baseline: Baseline { month: 12, temperature: 30, fewest_days: 1 },
+    stress: Stress {
+      heat: Bounds { low: 69.999, high: 69.999 },
+      verdict: :single(2),
+      today: TemperatureRange.exactly(31.125),
+      rises: [],
+    },
+    gaps: Gaps { days: 0, set_aside_in_window: 0, set_aside_in_baseline: 0 },
+  }
+
+  expect site(Assessment { site: "Lizard", finding, left_out: [] }, alerts()) == """
+    Lizard: alert 2
+      heat      9.99 °C-weeks
+      next      there is no higher level
+      today     31.125 °C
+      baseline  30 °C in December, with at least 1 day logged for each month
+      depths    0 m
+      gaps      none
+
+    """
+}
+
+test "an upper bound doesn't show a threshold that it hasn't reached" {
+  expect weeks(Bounds { low: 0, high: 27.999 }) == "0.00 to 3.99"
+}
+
+test "unusable readings are shown even if they left no gap" {
+  expect gaps(Gaps { days: 0, set_aside_in_window: 0, set_aside_in_baseline: 2 })
+    == "none; unusable readings: 0 in the window, 2 in the baseline years"
+}
