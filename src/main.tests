@@ -79,6 +79,13 @@ test "depths outside the chosen band are named" with scenarios {
   })
 }
 
+test "a plausible range may be a single temperature" with scenarios {
+  with_tool(() => {
+    expect run_command("past --baseline 2015 --plausible 25 25 --threshold a=1").stdout
+      .ends_with("  left out  2 m has no baseline readings for February\n")
+  })
+}
+
 test "baseline years are single years and spans" {
   expect parse_years("2012-2014,2018, 2013") == Set.of([2012, 2013, 2014, 2018])
   expect parse_years(each("", "2015,", "2015-", "2016-2015", "15-19", "2015-2016-2017")) is none

@@ -33,6 +33,9 @@ test "other times are refused" {
     "2024-02-29T",
     "2024-02-29 25:00",
     "2024-02-29 10:00+x",
+    "2024-02-29 10:00+xx",
+    "2024-02-29 10:00+10:xx",
+    "2024-02-29110:00",
     "2024-02-2é",
   )
   expect parse_day(text) is none
@@ -42,6 +45,7 @@ test "extra places are rounded, and marks of a missing value are no temperature"
   expect parse_temperature("28.1236") == 28.124
   expect parse_temperature("28.100000000000001") == 28.1
   expect parse_depth("2.2999999523") == 2.3
+  expect parse_depth("2.3000000477") == 2.3
   expect parse_temperature(each("", "NA", "NaN", "-9999", "9.96921e36")) is none
 }
 
