@@ -26,8 +26,8 @@
 ## Other rules
 
 - A reading belongs to the date that is written in it, whatever its zone. Give times in the site's local time.
-- Sites are told apart by their exact names, and depths by their values to the millimetre, so give each
-  mooring one nominal depth.
+- Sites are told apart by their exact names, less any spaces around them in a file, and depths by their
+  values to the millimetre, so give each mooring one nominal depth.
 - A depth's temperature for a day is the mean of its plausible readings, from all loggers. A repeated row is one more reading.
 - A depth's normal for a month is the mean of its logged days in the baseline years, even those after the day assessed.
   A site's normal is the mean of its depths' normals. Of months that tie, the first is named.
@@ -35,7 +35,8 @@
   left out of both the baseline and the window. A site with no depth left gets no level, and the command still exits with 0.
 - A temperature that is blank, `NA`, `NaN` or implausible is an unusable reading. Its date still counts as the last date.
   Any other bad row stops the run, with its file and line, and no report is printed.
-- Readings and means are rounded to 0.001 °C. A plausible range has to lie within -100 to 100 °C.
+- Readings and means are rounded to 0.001 °C, and a mean that is halfway goes up.
+  A plausible range has to lie within -100 to 100 °C.
 - A level starts exactly at its threshold, which may have two decimal places. Below the first, the level is "no alert".
 - Both bounds of the heat are printed rounded down, so that neither shows a threshold that it hasn't reached.
 - If today has a gap, the days like it have the same range of temperatures.

@@ -58,20 +58,42 @@ through `logger_csv.Reader`. Then `assess.sites(logbook, policy, today)` returns
 
 ## What's proved and what's tested
 
-These are proved, for every call that returns:
+The proofs run from `Logbook.add` to the answer of `assess.sites`, and cover every call that
+returns. src/reef/assess_rules.stet says what a right assessment is, and assess_promises.stet beside
+it says what follows for a team. These are proved:
 
-- Cool days never cancel heat: a window holds at least the heat of any spell inside it.
-- A level is single exactly when both bounds give the same one.
-- Whatever each day's temperature really was within its range, the true heat and level are inside
-  the reported ones. A day's range holds the true mean of the site's depths, whatever plausible
-  temperatures the silent ones had.
-- The days to the next level are the fewest that reach it as old days leave the window, and the
-  true count lies between the soonest and the latest.
-- The window has each calendar day once. A reading changes no other day at its depth, and an
-  implausible one changes no temperature.
-- No month's normal at a site is warmer than its baseline, which is the normal of the month named.
+- **Each day counts once.** A depth's temperature for a day is the mean of the plausible readings
+  for that site, depth and date, and of no others. Each measured day of the baseline years weighs
+  the same in its month's normal, each depth weighs the same at its site, and the window has each
+  calendar day once.
+- **A site is judged by its own readings.** Every site that has a reading is assessed once. Its
+  baseline is its own warmest normal month, and the baseline and the window use the same depths.
+- **A level needs a full baseline.** A depth takes part exactly when it's in the chosen band and has
+  a plausible reading in each of the twelve months of the baseline years. The others are listed as
+  left out. A site gets a level exactly when some depth takes part.
+- **Cool days never cancel heat.** Each bound is the sum of its days' excess over the baseline, and
+  a window holds at least the heat of any spell inside it.
+- **A level is single exactly when both bounds give the same one.** The bounds are the heat with
+  every gap at the coolest, and at the warmest, plausible temperature. With no gaps they're equal.
+- **The truth is never ruled out.** Whatever plausible temperatures the silent depths had in the
+  window, the true heat, level and days to each next level are inside the reported ranges.
+- **The days to the next level** are, for each bound, the fewest that reach it as old days leave the
+  window. The count of days with a gap is exact too.
 
-These are only tested: filing readings by site, depth and date, working out the monthly normals,
-choosing the depths, joining the steps above in `assess.sites`, reading CSV and options, and the
-report's wording. The tests compare whole assessments with a plain model, and run the built command
-on a million readings.
+"True" there takes the baseline, and each day that has a plausible reading, as they were measured.
+Gaps in the baseline years, and missing hours within a day, aren't bounded.
+
+These are only tested:
+
+- Reading CSV and options, the default day, and passing those to the library.
+- The report's wording, and the exit codes.
+- The reason that's given for a depth that is left out, the reported counts of unusable readings,
+  and the fewest days that a normal rests on.
+- Which thresholds are refused. It's proved that those which are accepted rise.
+- That nothing panics. Sums, indexes and each `require` that the compiler can't prove safe are
+  checked at run time, so an overflow would stop the run and not give a wrong level.
+
+The tests compare every field of an assessment with a plain model (src/reef/model.tests), both
+through the library and through the command. Their made-up surveys have several sites and depths,
+incomplete baselines, unusable readings, and windows across a year's end or a leap day. Scripts run
+the built command on the example above, and on a million readings.

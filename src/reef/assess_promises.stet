@@ -1,5 +1,6 @@
 // What a team can rely on. Each of these holds of every assessment that `sites` gives, since it
-// claims `is_assessment` of them all. They would stop a change that put a harmful rule into both.
+// claims `is_assessment` of them all. So a harmful change is refused, even if it's made to both the
+// code and that rule.
 part of assess
 
 // Whether a logger really gave a plausible value here, in this month of a baseline year.
