@@ -1,10 +1,6 @@
 // Calls the library directly, with made-up readings for one site.
 import time { Date }
-import /src/reef/assess { Policy }
-import /src/reef/levels { Scale, Threshold }
-import /src/reef/logbook { Logbook, Reading }
-import /src/reef/report
-import /src/reef/units { TemperatureRange }
+import reef { Logbook, Policy, Reading, Scale, TemperatureRange, Threshold }
 
 fn main() {
   var logbook = Logbook(TemperatureRange { low: 20, high: 33 })
@@ -23,7 +19,7 @@ fn main() {
 
   scale = Scale([Threshold { name: "alert 1", at: 4 }, Threshold { name: "alert 2", at: 8 }])
   policy = Policy { baseline_years: Set.of([2019]), scale }
-  for assessment in assess.sites(logbook, policy, today) {
-    Console.print(report.site(assessment, scale))
+  for assessment in reef.assess_sites(logbook, policy, today) {
+    Console.print(reef.report_site(assessment, scale))
   }
 }

@@ -1,17 +1,10 @@
-// The command that drives the library in reef/. It exits with 1 for a mistake in the readings, 2
+// The command that drives the library. It exits with 1 for a mistake in the readings, 2
 // for a wrong option or a file that can't be read, and 3 if the report couldn't be written.
 import cli
 import io
 import system
 import time { Date, Year }
-import ./reef/assess { DepthBand, Policy }
-import ./reef/heat { MinExcess }
-import ./reef/levels { Scale, Threshold }
-import ./reef/logbook { Logbook }
-import ./reef/logger_csv
-import ./reef/report
-import ./reef/units { Celsius, DegreeWeeks, Depth, TemperatureRange }
-import ./reef/window { WindowDays }
+import reef { Celsius, CsvError, CsvReader, DegreeWeeks, Depth, DepthBand, Logbook, MinExcess, Policy, Scale, TemperatureRange, Threshold, WindowDays }
 
 // Reports each reef site's heat stress level, from CSV with the columns site, depth, time and
 // temperature.
@@ -21,7 +14,7 @@ data Options {
   plausible: (Celsius, Celsius),  // the coolest and the warmest that the water could be, in °C
   thresholds: List<(Text, DegreeWeeks)>,  // a level and its °C-weeks. Give each, lowest first
   today: Date?,  // the day to assess, or else the last one in the readings
-  window_days: WindowDays = assess.usual_window_days,  // how long heat stays in the window
+  window_days: WindowDays = reef.usual_window_days,  // how long heat stays in the window
   min_excess: MinExcess = 0,  // the smallest daily excess that counts, in °C
   depths: (Depth, Depth)?,  // use only the loggers in this band, in metres
 }
@@ -88,14 +81,14 @@ fn Options.plausible_range(self) -> TemperatureRange {
 
 // Reads standard input if there's no file.
 fn read_readings(file: cli.File?, edit logbook: Logbook) {
-  var reader = logger_csv.Reader()
+  var reader = CsvReader()
   {
     io.reader_or_stdin(file?.path()).each_line(line => reader.add_line(line, edit logbook))
     reader.end()
   } catch e {
     name = file?.text() else "standard input"
     fail match e {
-      logger_csv.Error(mistake) => Failure { exit_code: 1, message: "{name}: {mistake}" }
+      CsvError(mistake) => Failure { exit_code: 1, message: "{name}: {mistake}" }
       io.Error(reason) => Failure { exit_code: 2, message: "{reason}" }
     }
   }
@@ -111,8 +104,8 @@ fn run(options: Options) {
   today = options.today else last_date
   io.with_stdout(add => {
     add("Heat stress on {today}, over {policy.window_days.with_noun("day", "days")}\n")
-    for assessment in assess.sites(logbook, policy, today) {
-      add("\n{report.site(assessment, policy.scale)}")
+    for assessment in reef.assess_sites(logbook, policy, today) {
+      add("\n{reef.report_site(assessment, policy.scale)}")
     }
   }) catch e {
     fail Failure { exit_code: 3, message: "the report is incomplete: {e}" }

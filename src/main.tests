@@ -179,7 +179,7 @@ test "the command reports what the model finds, for any files and options" (
   days = survey.policy.window_days
   var expected =
     "Heat stress on {survey.today}, over {days} {if days == 1 { "day" } else { "days" }}\n"
-  for one in model.expected(survey) { expected += "\n{report.site(one, survey.policy.scale)}" }
+  for one in model.expected(survey) { expected += "\n{reef.report_site(one, survey.policy.scale)}" }
 
   day: Text = if is_day_given { "--today {survey.today}" } else { "" }
   with_tool(() => {
