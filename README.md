@@ -7,8 +7,7 @@ days like today would raise it.
 
 ## The command
 
-Build it with `stet release -o out/reef-heat`. The example's readings are made up, and cover a
-fortnight.
+`stet release` builds it as out/reef-heat. The example's readings are made up, and cover a fortnight.
 
     out/reef-heat example/readings.csv --baseline 2019 --plausible 20 33 --window 14 \
       --threshold watch=1 --threshold warning=2 --threshold alert=4
@@ -52,15 +51,18 @@ the report couldn't be written. NOTES.md has the finer rules, and the questions 
 
 ## The library
 
-It's in src/reef/, and touches no files or clock. Add each `Reading` to a `Logbook`, or pass it CSV
-through `logger_csv.Reader`. Then `assess.sites(logbook, policy, today)` returns each site's
-`Assessment` as data, which `report.site` can put into words. example/library.stet is a whole program.
+In your own project, run `stet add THIS_FOLDER team/reef`, and write `import team/reef`. reef.stet
+lists all that it offers, and it touches no files or clock.
+
+Add each `Reading` to a `Logbook`, or pass it CSV through a `CsvReader`. Then
+`reef.assess_sites(logbook, policy, today)` returns each site's `Assessment` as data, which
+`reef.report_site` can put into words. example/library.stet is a whole program.
 
 ## What's proved and what's tested
 
-The proofs run from `Logbook.add` to the answer of `assess.sites`, and cover every call that
-returns. src/reef/assess_rules.stet says what a right assessment is, and assess_promises.stet beside
-it says what follows for a team. These are proved:
+The proofs run from `Logbook.add` to the answer of `assess.sites`, which `reef.assess_sites` passes on,
+and cover every call that returns. src/reef/assess_rules.stet says what a right assessment is, and
+assess_promises.stet beside it says what follows for a team. These are proved:
 
 - **Each day counts once.** A depth's temperature for a day is the mean of the plausible readings
   for that site, depth and date, and of no others. Each measured day of the baseline years weighs
@@ -96,4 +98,4 @@ These are only tested:
 The tests compare every field of an assessment with a plain model (src/reef/model.tests), both
 through the library and through the command. Their made-up surveys have several sites and depths,
 incomplete baselines, unusable readings, and windows across a year's end or a leap day. Scripts run
-the built command on the example above, and on a million readings.
+the built command on the example above, and on a million readings, and the library from another project.

@@ -1,6 +1,6 @@
 // Calls the library directly, with made-up readings for one site.
-import time { Date }
 import reef { Logbook, Policy, Reading, Scale, TemperatureRange, Threshold }
+import time { Date }
 
 fn main() {
   var logbook = Logbook(TemperatureRange { low: 20, high: 33 })

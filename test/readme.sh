@@ -1,7 +1,10 @@
 #!/bin/sh
 # Runs README.md's example through the built program, and then gives it nowhere to write.
 set -eu
-project=$(dirname "$0")/..
+project=$(cd "$(dirname "$0")/.." && pwd)
+scratch=$(mktemp -d)
+trap 'rm -rf "$scratch"' EXIT
+cd "$scratch"
 
 example() {
   "$PROGRAM" "$project/example/readings.csv" --baseline 2019 --plausible 20 33 --window 14 \

@@ -2,6 +2,9 @@
 # Runs the built program on twelve years of hourly readings at five sites and two depths: over a
 # million rows. Site N's February is 28 °C in the baseline years, and N degrees warmer in 2024.
 set -eu
+scratch=$(mktemp -d)
+trap 'rm -rf "$scratch"' EXIT
+cd "$scratch"
 
 awk 'BEGIN {
   split("31 28 31 30 31 30 31 31 30 31 30 31", month_days)

@@ -1,4 +1,4 @@
-// The library's entry point: give `sites` a Logbook and the team's Policy.
+// Assesses each site, from a Logbook and the team's Policy.
 part assess_promises, assess_rules
 
 import time { Date, Month, Year }

@@ -31,7 +31,7 @@ spec fn are_rising(thresholds: [Threshold]) -> Bool {
   }
 }
 
-pub fn Scale.new(take thresholds: List<Threshold>) -> Scale {
+pub fn Scale.new(take thresholds: List<Threshold>) -> Scale fails ScaleError {
   claim if succeeds { result.thresholds == old thresholds }
 
   if thresholds.is_empty() { fail ScaleError.empty }

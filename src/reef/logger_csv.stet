@@ -39,7 +39,7 @@ pub unique type Reader { rows: csv.LineReader, columns: Columns? = none }
 
 pub fn Reader.new() -> Reader { Reader { rows: csv.line_reader(',') } }
 
-pub fn Reader.add_line(edit self, line: [u8], edit logbook: Logbook) {
+pub fn Reader.add_line(edit self, line: [u8], edit logbook: Logbook) fails Error {
   match @rows.add_line(line) {
     :need_input => {}
     :invalid(kind) => fail Error { line: @rows.error_line(), problem: :not_csv(kind) }
@@ -48,7 +48,7 @@ pub fn Reader.add_line(edit self, line: [u8], edit logbook: Logbook) {
 }
 
 // Call this after the last line. It fails if the file was empty or stopped inside quotes.
-pub fn Reader.end(edit self) {
+pub fn Reader.end(edit self) fails Error {
   if @rows.end() is :invalid(kind) {
     fail Error { line: @rows.error_line(), problem: :not_csv(kind) }
   }

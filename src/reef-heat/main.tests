@@ -1,7 +1,7 @@
 // These tests run the real main on a simulated machine.
 import server/scenarios { CommandResult, run_command, start_command, write_file }
-import ./reef/model
-import ./reef/surveys { Row, Survey }
+import /src/reef/model
+import /src/reef/surveys { Row, Survey }
 
 const header = "site,depth,time,temperature\n"
 const team = "--baseline 2015 --plausible 20 34 --threshold watch=1 --threshold alert=2"

@@ -1,10 +1,13 @@
-// The command that drives the library. It exits with 1 for a mistake in the readings, 2
-// for a wrong option or a file that can't be read, and 3 if the report couldn't be written.
+// The command that drives the library. It exits with 1 for a mistake in the readings, 2 for a wrong
+// option or a file that can't be read, and 3 if the report couldn't be written.
 import cli
 import io
+import reef {
+  Celsius, CsvError, CsvReader, DegreeWeeks, Depth, DepthBand, Logbook, MinExcess, Policy, Scale,
+  TemperatureRange, Threshold, WindowDays,
+}
 import system
 import time { Date, Year }
-import reef { Celsius, CsvError, CsvReader, DegreeWeeks, Depth, DepthBand, Logbook, MinExcess, Policy, Scale, TemperatureRange, Threshold, WindowDays }
 
 // Reports each reef site's heat stress level, from CSV with the columns site, depth, time and
 // temperature.
