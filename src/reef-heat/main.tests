@@ -81,8 +81,20 @@ test "depths outside the chosen band are named" with scenarios {
 
 test "a plausible range may be a single temperature" with scenarios {
   with_tool(() => {
-    expect run_command("past --baseline 2015 --plausible 25 25 --threshold a=1").stdout
-      .ends_with("  left out  2 m has no baseline readings for February\n")
+    expect run_command("past --baseline 2015 --plausible 25 25 --threshold a=1").stdout.ends_with(
+      "  left out  2 m has no usable baseline readings for February; unusable readings: 1 in the baseline years\n"
+    )
+  })
+}
+
+test "a depth that was logged in °F isn't said to have no readings" with scenarios {
+  var fahrenheit = Text(header)
+  for month in 1..=12 { fahrenheit.add("Heron,2,2015-{month.zero_pad(2)}-15,77\n") }
+
+  with_tool(() => {
+    expect run_command(team, input: fahrenheit).stdout.ends_with(
+      "  left out  2 m has no usable baseline readings; unusable readings: 12 in the baseline years\n"
+    )
   })
 }
 
