@@ -1,6 +1,7 @@
 import ./assess { Stress }
 import ./baseline { Baseline }
 import ./levels { Threshold }
+import ./surveys
 
 fn alerts() -> Scale {
   Scale([Threshold { name: "alert 1", at: 4 }, Threshold { name: "alert 2", at: 8 }])
@@ -80,4 +81,26 @@ test "an upper bound doesn't show a threshold that it hasn't reached" {
 test "unusable readings are shown even if they left no gap" {
   expect gaps(Gaps { days: 0, set_aside_in_window: 0, set_aside_in_baseline: 2 })
     == "none; unusable readings: 0 in the window, 2 in the baseline years"
+}
+
+// Adds up each N that `text` gives as "N in the baseline years".
+fn unusable_in_baseline(text: Str) -> Int {
+  text.lines()
+    .filter_map(line => line.strip_suffix(" in the baseline years"))
+    .sum(before => { before.cut_last(' ').1?.to_int() else panic("not a count") })
+}
+
+test "no unusable baseline reading in the chosen band goes unmentioned" (seed: Int) {
+  survey = surveys.draw(seed)
+  policy = survey.policy
+  unusable = survey.rows.filter(row => {
+    policy.baseline_years.has(row.date.year)
+      and (policy.depths is not some(band) or band.shallowest <= row.depth <= band.deepest)
+      and (row.temperature is not some(t) or not survey.plausible.has(t))
+  })
+
+  for found in survey.assessed() {
+    expect unusable_in_baseline(site(found, policy.scale))
+      == unusable.count(row => row.site == found.site)
+  }
 }
