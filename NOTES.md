@@ -33,6 +33,8 @@
   A site's normal is the mean of its depths' normals. Of months that tie, the first is named.
 - A depth needs a usable reading in each of the twelve months of the baseline years. Otherwise it is named and
   left out of both the baseline and the window. A site with no depth left gets no level, and the command still exits with 0.
+- The `gaps` line counts the unusable readings of the depths that take part. A depth that is left out for
+  its baseline has its own count, for the baseline years. One outside the chosen band has none.
 - A temperature that is blank, `NA`, `NaN` or implausible is an unusable reading. Its date still counts as the last date.
   Any other bad row stops the run, with its file and line, and no report is printed.
 - Readings and means are rounded to 0.001 °C, and a mean that is halfway goes up.

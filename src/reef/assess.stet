@@ -31,9 +31,12 @@ fn Policy.covers(self, depth: Depth) -> Bool {
 // `finding` is none if all of the site's depths are left out.
 pub data Assessment { site: Text, finding: Finding?, left_out: List<LeftOut> }
 
-// A depth that takes no part. Its `missing_months` have no usable reading in the baseline years.
+// A depth that takes no part.
 pub data LeftOut { depth: Depth, reason: Reason }
-pub type Reason = outside_band | missing_months(List<Month>)
+
+// `months` have no usable reading in the baseline years. `set_aside` counts the depth's blank and
+// implausible readings in those years, since they may be why.
+pub type Reason = outside_band | missing_months(months: List<Month>, set_aside: Int)
 
 pub data Finding { depths: List<Depth>, baseline: Baseline, stress: Stress, gaps: Gaps }
 
@@ -82,7 +85,10 @@ fn site(logbook: Logbook, name: Str, policy: Policy, window: Window) -> Assessme
         depths.push(depth)
         normals.push(months)
       }
-      :missing(months) => left_out.push(LeftOut { depth, reason: :missing_months(months) })
+      :missing(months) => {
+        set_aside = baseline.set_aside(by_depth[depth], policy.baseline_years)
+        left_out.push(LeftOut { depth, reason: :missing_months(months, set_aside) })
+      }
     }
   }
 

@@ -50,7 +50,7 @@ test "a depth without a full baseline is named and takes no part" {
 
   found = sites(logbook, policy_of(1), date_of(2024, 3, 1))
   left_out = [
-    LeftOut { depth: 20, reason: :missing_months([1, 2, 3, 4, 5, 6, 7, 8, 9, 10, 11, 12]) },
+    LeftOut { depth: 20, reason: :missing_months([1, 2, 3, 4, 5, 6, 7, 8, 9, 10, 11, 12], 0) },
   ]
   expect found[0].finding is none and found[0].left_out == left_out
   expect found[1].finding?.stress.heat == Bounds { low: 4, high: 4 }
@@ -101,7 +101,8 @@ test "the model is compared on every kind of answer" {
   rises = findings.flat_map(one => one.stress.rises)
   expect found.any(one => one.finding is none)
   expect found.any(one => one.finding is not none and one.left_out.size > 0)
-  expect reasons.has(:outside_band) and reasons.any(reason => reason is :missing_months(_))
+  expect reasons.has(:outside_band) and reasons.any(reason => reason is :missing_months(_, 0))
+  expect reasons.any(reason => reason is :missing_months(_, set_aside) and set_aside > 0)
   expect findings.any(one => one.depths.size == 3)
     and findings.any(one => one.stress.today.low < one.stress.today.high)
   expect every month in 1..=12 { findings.any(one => one.baseline.month == month) }
@@ -116,13 +117,18 @@ test "the model is compared on every kind of answer" {
   expect rises.any(rise => rise.soonest is some(a) and rise.latest is some(b) and 0 < a < b)
 }
 
+fn with_twice_the_unusable(left: LeftOut) -> LeftOut {
+  :missing_months(months, set_aside) = left.reason else return left
+  LeftOut { ..left, reason: :missing_months(months, 2 * set_aside) }
+}
+
 test "a second set of loggers that read the same, in another order, changes no temperature" (
   seed: Int,
 ) {
   survey = surveys.draw(seed)
   doubled = Survey { ..survey, rows: survey.rows.reversed() + survey.rows }.assessed()
   for i, once in survey.assessed() {
-    expect doubled[i].left_out == once.left_out
+    expect doubled[i].left_out == once.left_out.map(left => with_twice_the_unusable(left))
     expect doubled[i].finding?.baseline == once.finding?.baseline
     expect doubled[i].finding?.stress == once.finding?.stress
   }

@@ -42,7 +42,9 @@ fn reason(survey: Survey, depth: Depth) -> Reason? {
   }
 
   missing = months.filter(month => baseline_days(survey, depth, month).is_empty())
-  if missing.is_empty() { none } else { :missing_months(missing) }
+  unusable = survey.rows.filter(row => row.depth == depth and usable(survey, row) is none)
+  set_aside = unusable.count(row => survey.policy.baseline_years.has(row.date.year))
+  if missing.is_empty() { none } else { :missing_months(missing, set_aside) }
 }
 
 fn usable(survey: Survey, row: Row) -> Int? {

@@ -72,12 +72,17 @@ fn left_out(left: LeftOut) -> Text {
   depth = metres(left.depth)
   match left.reason {
     :outside_band => "{depth} is outside the chosen depths"
-    :missing_months(months) if months.size == 12 => "{depth} has no baseline readings"
-    :missing_months(months) => {
-      names = months.map(number => Text(month(number)))
-      "{depth} has no baseline readings for {names.join(", ")}"
-    }
+    :missing_months(months, 0) => "{depth} has no baseline readings{for_months(months)}"
+    :missing_months(months, set_aside) =>
+      "{depth} has no usable baseline readings{for_months(months)}; "
+        + "unusable readings: {set_aside} in the baseline years"
   }
+}
+
+// Names the months, unless they're the whole year.
+fn for_months(months: [Month]) -> Text {
+  if months.size == 12 { return "" }
+  " for {months.map(number => Text(month(number))).join(", ")}"
 }
 
 fn weeks(heat: Bounds) -> Text {

@@ -20,7 +20,7 @@ test "a site with gaps shows both bounds of everything" {
     gaps: Gaps { days: 3, set_aside_in_window: 7, set_aside_in_baseline: 0 },
   }
 
-  left = [LeftOut { depth: 20, reason: :missing_months([1, 12]) }]
+  left = [LeftOut { depth: 20, reason: :missing_months([1, 12], 0) }]
   expect site(Assessment { site: "Heron", finding, left_out: left }, alerts()) == """
     Heron: between no alert and alert 1
       heat      3.99 to 5.00 °C-weeks
