@@ -84,6 +84,16 @@ test "a row with no temperature is still counted, and sites differ by case but n
   expect logbook.last_date == leap_day
 }
 
+test "a space of any kind around a cell changes nothing" {
+  space = each(" ", "\t", "\u{a0}", "\u{202f}", "\u{3000}")
+  row = ["Heron", "2", "2024-02-29", "30"].map(cell => "{space}{cell}{space}").join(",")
+  expect read_file("{header}Heron,2,2024-02-29,28\nHeron{space},2,2024-02-29,30").sites.keys()
+    == ["Heron"]
+  logbook = read_file("site{space},depth,time,{space}temperature\n{row}")
+  expect logbook.sites["Heron"].depths[2].temperature(leap_day.day_number()) == 30
+  expect read_file("{header}{space},2,2024-02-29,28") fails Error { line: 2, problem: :bad_site }
+}
+
 test "a file needs a header with each column once" {
   expect read_file("") fails Error { line: 1, problem: :no_header }
   expect read_file(each("site,time,temperature", "site,depth,Depth,time,temperature")) fails Error {
