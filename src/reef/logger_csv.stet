@@ -2,6 +2,7 @@
 // columns site, depth, time and temperature, in any order and among any others.
 import csv
 import time { Date, TimeOfDay }
+import unicode
 import ./logbook { Logbook, Reading }
 import ./units { Celsius, Degrees, Depth, Metres }
 
@@ -67,16 +68,16 @@ fn Reader.add_row(edit self, edit logbook: Logbook) {
   }
 
   if row.size != columns.count { fail Problem.not_csv(:wrong_cell_count) }
-  site = row[columns.site].trim()
+  site = unicode.trim(row[columns.site])
   if site.is_empty() { fail Problem.bad_site }
-  depth = parse_depth(row[columns.depth].trim()) else fail Problem.bad_depth
-  date = parse_day(row[columns.time].trim()) else fail Problem.bad_time
-  temperature = parse_temperature(row[columns.temperature].trim())
+  depth = parse_depth(unicode.trim(row[columns.depth])) else fail Problem.bad_depth
+  date = parse_day(unicode.trim(row[columns.time])) else fail Problem.bad_time
+  temperature = parse_temperature(unicode.trim(row[columns.temperature]))
   logbook.add(Reading { site, depth, date, temperature })
 }
 
 fn find_columns(header: [Text]) -> Columns {
-  names = header.map(name => name.trim().lower_ascii())
+  names = header.map(name => unicode.trim(name).lower_ascii())
   Columns {
     site: find_column(names, "site"),
     depth: find_column(names, "depth"),
