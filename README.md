@@ -82,13 +82,19 @@ assess_promises.stet beside it says what follows for a team. These are proved:
 - **The days to the next level** are, for each bound, the fewest that reach it as old days leave the
   window. The count of days with a gap is exact too.
 
-"True" there takes the baseline, and each day that has a plausible reading, as they were measured.
-Gaps in the baseline years, and missing hours within a day, aren't bounded.
+Those rules take the baseline, and each day that has a plausible reading, as they were measured. So
+even a single level can be too low, in these ways (NOTES.md has an example of each):
+
+- Missing hours within a day, and gaps in the baseline years, aren't bounded. The default day is
+  often only partly logged, so give the last whole day as `--today`.
+- A day's mean counts a repeated row again, and leaves out real readings above the plausible range.
+- Heat is measured on the mean of the depths that take part. A cool depth can offset a warm one, and
+  a warm one may be left out.
 
 These are only tested:
 
 - Reading CSV and options, the default day, and passing those to the library.
-- The report's wording, and the exit codes.
+- The report's wording, and the exit codes. It prints both bounds of the heat rounded down to 0.01.
 - The reason that's given for a depth that is left out, the reported counts of unusable readings,
   and the fewest days that a normal rests on.
 - Which thresholds are refused. It's proved that those which are accepted rise.
